@@ -1,0 +1,19 @@
+# Notes
+
+## Open questions about the spec
+- **Is 12A the same stamp as 12a?** Some catalogs use a capital for a different stamp, so changing
+  the case could swap one stamp for another. For now a suffix is one letter from a to z, and 12A
+  and 12ab are rejected.
+- **May a range pass over a wanted variety?** Wanting 12, 13, 13a and 14 can be written `12-14,13a`
+  or `12-13,13a,14`. The first is shorter, so it wins, and entries are sorted by their first stamp.
+- **Does a prefix carry on to the next entry?** Some collectors write `C1, 2` for C1 and C2. Here
+  each entry stands alone, so that is C1 and plain 2.
+
+## Rules that must always hold
+1. The list that I get back names exactly the stamps that I wrote: none is added and none is lost.
+2. A range of plain numbers never takes in a variety, and a variety never brings in its plain stamp
+   or another variety.
+3. Two lists that name the same stamps come out identical.
+4. Running the command on its own output changes nothing.
+5. The output is sorted by prefix, number and suffix, and no way to write the list is shorter.
+6. A backward or ambiguous range is never guessed at. I'm told where it is, and get no list.
