@@ -1,0 +1,45 @@
+// Turns any list of entries into the one standard list that names the same stamps.
+import ./stamps { Entry }
+
+// Joins the entries that overlap or touch, and sorts what's left by its first stamps.
+pub fn standardize(take entries: List<Entry>) -> List<Entry> {
+  entries.sort_by(entry => series_order(entry))
+  var runs = join_neighbors(entries)
+  runs.sort_by(run => catalog_order(run))
+  runs
+}
+
+// Keeps each series together, so that the entries which can be joined are next to each other.
+fn series_order(entry: Entry) -> (Str, Int, Int) {
+  match entry.series {
+    :plain => (entry.prefix, -1, entry.first)
+    :varieties_of(number) => (entry.prefix, number, entry.first)
+  }
+}
+
+// The prefix, number and suffix of the first stamp. A plain stamp comes before its varieties.
+fn catalog_order(entry: Entry) -> (Str, Int, Int) {
+  match entry.series {
+    :plain => (entry.prefix, entry.first, 0)
+    :varieties_of(number) => (entry.prefix, number, entry.first)
+  }
+}
+
+// The entries have to be in `series_order`.
+fn join_neighbors(entries: [Entry]) -> List<Entry> {
+  var runs = List<Entry>()
+  for entry in entries {
+    if runs.last() is some(run) and reaches(run, entry) {
+      runs[runs.size - 1] = Entry { ..run, last: max(run.last, entry.last) }
+    } else {
+      runs.push(entry)
+    }
+  }
+
+  runs
+}
+
+// Whether `next` is in the same series as `run`, and starts no later than just past its end.
+fn reaches(run: Entry, next: Entry) -> Bool {
+  run.prefix == next.prefix and run.series == next.series and next.first - 1 <= run.last
+}
