@@ -1,12 +1,4 @@
-import ./stamps { Number, Prefix, Suffix }
-
-fn plain(first: Number, last: Number, prefix: Prefix = "") -> Entry {
-  Entry { prefix, series: :plain, first, last }
-}
-
-fn varieties(number: Number, first: Suffix, last: Suffix) -> Entry {
-  Entry { prefix: "", series: :varieties_of(number), first, last }
-}
+import ./samples { plain, varieties }
 
 test "entries that overlap, touch or repeat become one run" {
   expect standardize([plain(4, 6), plain(1, 3), plain(5, 9), plain(2, 2), plain(1, 3)])
