@@ -1,0 +1,90 @@
+// Reads a want list as a collector may have typed it. README.md defines the notation.
+import ./stamps { Entry, Number, Prefix, Stamp, Suffix }
+
+// Why an entry is rejected.
+pub table Problem | message: Str {
+  not_a_stamp     | "expected a stamp such as 12 or C12a, or a range such as C12-15 or 12a-c"
+  bad_suffix      | "a suffix is one lower-case letter"
+  leading_zero    | "a number can't begin with 0"
+  too_large       | "a number can't be above 9223372036854775807"
+  backward        | "backward range: it ends before it starts"
+  open_ended      | "ambiguous range: one of its ends is missing"
+  extra_dash      | "ambiguous range: it has more than one dash"
+  mixed_prefixes  | "ambiguous range: its ends have different prefixes"
+  mixed_kinds     | "ambiguous range: one end is a variety, and the other is a plain number"
+  mixed_varieties | "ambiguous range: its ends are varieties of different numbers"
+}
+
+const letters = ascii_set_where(c => c is 'A'..='Z' | 'a'..='z')
+const digits = ascii_set("0123456789")
+
+fn read_entry(text: [u8]) -> Entry {
+  (before_dash, some(after_dash)) = text.cut('-') else {
+    stamp = read_stamp(text)
+    return range(stamp, stamp)
+  }
+
+  if after_dash.has('-') { fail Problem.extra_dash }
+  (left, right) = (before_dash.trim(), after_dash.trim())
+  if left.is_empty() or right.is_empty() { fail Problem.open_ended }
+  start = read_stamp(left)
+  range(start, read_range_end(right, start))
+}
+
+// The end of a range may leave out its start's prefix, as in C12-15, or its number too, as in
+// C12a-c.
+fn read_range_end(text: [u8], start: Stamp) -> Stamp {
+  if text is [letter] and letters.has(letter) {
+    return Stamp { ..start, suffix: read_suffix(text) }
+  }
+
+  end = read_stamp(text)
+  if end.prefix.is_empty() { Stamp { ..end, prefix: start.prefix } } else { end }
+}
+
+// Decides what a range from one stamp to another means, if it has just one meaning.
+fn range(start: Stamp, end: Stamp) -> Entry {
+  if start.prefix != end.prefix { fail Problem.mixed_prefixes }
+  match (start.suffix, end.suffix) {
+    (none, none) => {
+      if end.number < start.number { fail Problem.backward }
+      Entry { prefix: start.prefix, series: :plain, first: start.number, last: end.number }
+    }
+    (some(first), some(last)) => {
+      if start.number != end.number { fail Problem.mixed_varieties }
+      if last < first { fail Problem.backward }
+      Entry { prefix: start.prefix, series: :varieties_of(start.number), first, last }
+    }
+    (none, some(_)) | (some(_), none) => fail Problem.mixed_kinds
+  }
+}
+
+fn read_stamp(text: [u8]) -> Stamp {
+  number_at = text.skip(0, letters)
+  suffix_at = text.skip(number_at, digits)
+  if suffix_at == number_at or text.skip(suffix_at, letters) < text.size {
+    fail Problem.not_a_stamp
+  }
+
+  Stamp {
+    prefix: read_prefix(text[..number_at]),
+    number: read_number(text[number_at..suffix_at]),
+    suffix: read_suffix(text[suffix_at..]),
+  }
+}
+
+fn read_prefix(text: [u8]) -> Prefix {
+  text.upper_ascii().into_text() else panic("a prefix is all ASCII letters")
+}
+
+// A leading zero is more likely a slip than padding: 012 for O12, or 1,050 for 1050.
+fn read_number(text: [u8]) -> Number {
+  if text.size > 1 and text[0] == '0' { fail Problem.leading_zero }
+  text.parse_digits(10) else fail Problem.too_large
+}
+
+fn read_suffix(text: [u8]) -> Suffix? {
+  if text.is_empty() { return none }
+  if text.size > 1 or text[0] is not 'a'..='z' { fail Problem.bad_suffix }
+  text[0]
+}

@@ -1,0 +1,41 @@
+import ./samples { plain, varieties }
+
+test "a stamp has an optional prefix, a number and an optional suffix" {
+  expect read_entry("0") == plain(0, 0)
+  expect read_entry("C12") == plain(12, 12, "C")
+  expect read_entry("12a") == varieties(12, 'a', 'a')
+  expect read_entry(each("RW12z", "rw12z", "Rw12z")) == varieties(12, 'z', 'z', "RW")
+}
+
+test "the end of a range may repeat what its start says, or leave it out" {
+  expect read_entry(each("C12-15", "C12-C15", "c12-C15", "C12 - 15")) == plain(12, 15, "C")
+  expect read_entry(each("C12a-c", "C12a-12c", "C12a-C12c")) == varieties(12, 'a', 'c', "C")
+}
+
+test "a range may have just one stamp" {
+  expect read_entry("5-5") == plain(5, 5)
+  expect read_entry("5b-b") == varieties(5, 'b', 'b')
+}
+
+test "a backward range is rejected, even if it may be short for another" {
+  expect read_entry(each("13-12", "C10-C9", "12b-a", "12c-12a", "101-3")) fails :backward
+}
+
+test "an ambiguous range is rejected" {
+  expect read_entry(each("12-", "-12", "-", "12a -")) fails :open_ended
+  expect read_entry(each("1-3-5", "1--3")) fails :extra_dash
+  expect read_entry(each("C1-E5", "1-C5", "C1-CE5", "12a-c14")) fails :mixed_prefixes
+  expect read_entry(each("12a-13", "12-13a", "12-12c", "12-c", "12a-12")) fails :mixed_kinds
+  expect read_entry(each("12a-13a", "12a-14c", "14a-12c")) fails :mixed_varieties
+}
+
+test "what isn't a stamp is rejected" {
+  expect read_entry(each("C", "a-c", "12a3", "#12", "1.5", "+1", "é1", "1-?")) fails :not_a_stamp
+  expect read_entry(each("12A", "12ab", "12a-C")) fails :bad_suffix
+  expect read_entry(each("012", "00", "C1-05")) fails :leading_zero
+}
+
+test "a number may be as large as an Int" {
+  expect read_entry("0-9223372036854775807") == plain(0, Int.max_value())
+  expect read_entry("9223372036854775808") fails :too_large
+}
