@@ -1,4 +1,5 @@
 // Reads a want list as a collector may have typed it. README.md defines the notation.
+import scan
 import ./stamps { Entry, Number, Prefix, Stamp, Suffix }
 
 // Why an entry is rejected.
@@ -15,8 +16,52 @@ pub table Problem | message: Str {
   mixed_varieties | "ambiguous range: its ends are varieties of different numbers"
 }
 
+// The first entry that can't be read, and where it starts. Lines and columns count from 1.
+pub data Rejection { line: Int, column: Int, entry: Text, problem: Problem }
+
+const separators = ascii_set(",; \t\r\n")
+const blanks = ascii_set(" \t")
 const letters = ascii_set_where(c => c is 'A'..='Z' | 'a'..='z')
 const digits = ascii_set("0123456789")
+
+pub fn read_list(typed: Str) -> List<Entry> {
+  // Editors add byte-order marks, and word processors turn hyphens into en dashes.
+  text = typed.trim_prefix("\u{feff}").replace("–", "-")
+  var entries = List<Entry>(), start = text.bytes.skip(0, separators)
+  while start < text.size {
+    end = entry_end(text, start)
+    entry = read_entry(text.bytes[start..end]) catch problem {
+      position = scan.position(text, start)
+      fail Rejection {
+        line: position.line,
+        column: position.column,
+        entry: text[start..end],
+        problem,
+      }
+    }
+
+    entries.push(entry)
+    start = text.bytes.skip(end, separators)
+  }
+
+  entries
+}
+
+// An entry ends at the next separator, except that blanks beside a dash are part of a range. A line
+// break never is, so a list with dashes for bullets can't turn into ranges.
+fn entry_end(text: [u8], start: Size) -> Size {
+  var end = word_end(text, start)
+  loop {
+    next = text.skip(end, blanks)
+    if next == text.size or separators.has(text[next]) { return end }
+    if text[end - 1] != '-' and text[next] != '-' { return end }
+    end = word_end(text, next)
+  }
+}
+
+fn word_end(text: [u8], start: Size) -> Size {
+  if text[start..].find_in(separators) is some(size) { start + size } else { text.size }
+}
 
 fn read_entry(text: [u8]) -> Entry {
   (before_dash, some(after_dash)) = text.cut('-') else {

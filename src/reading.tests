@@ -39,3 +39,38 @@ test "a number may be as large as an Int" {
   expect read_entry("0-9223372036854775807") == plain(0, Int.max_value())
   expect read_entry("9223372036854775808") fails :too_large
 }
+
+test "entries are separated by any mix of commas, semicolons, blanks and line breaks" {
+  expect read_list(each("3,C1", "3 C1", "3;C1", "3\tC1", "3\r\nC1\r\n", "\n ,3 ,, ;\n\nC1, "))
+    == [plain(3, 3), plain(1, 1, "C")]
+  expect read_list(each("", " ,\n")).is_empty()
+}
+
+test "a prefix doesn't carry on to the next entry" {
+  expect read_list("C1, 2") == [plain(1, 1, "C"), plain(2, 2)]
+}
+
+test "a range may have blanks beside its dash, and an en dash" {
+  expect read_list(each("1 - 3 5", "1- 3 5", "1\t-3 5", "1–3 5", "1 – 3 5"))
+    == [plain(1, 3), plain(5, 5)]
+}
+
+test "a range never continues past a comma or a line break" {
+  expect read_list(each("1-,3", "1, -3", "1-\n3", "1 - \r\n3", "1\n- 3")) fails Rejection {
+    problem: :open_ended,
+    ..,
+  }
+}
+
+test "a rejection has the line and column of the first bad entry" {
+  expect read_list("1, 2\r\n\n  3, C9 - 4, 8-7") fails Rejection {
+    line: 3,
+    column: 6,
+    entry: "C9 - 4",
+    problem: :backward,
+  }
+}
+
+test "columns count characters, and not a byte-order mark" {
+  expect read_list("\u{feff}1–2 4–3") fails Rejection { line: 1, column: 5, .. }
+}
