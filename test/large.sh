@@ -1,0 +1,22 @@
+#!/bin/sh
+# Runs the built program, $PROGRAM, on lists far longer than any collector's.
+set -eu
+
+# A million numbers in falling order, each with a variety, become one range and a million varieties.
+awk 'BEGIN { for (n = 1000000; n >= 1; n--) print "C" n "a, C" n }' > in
+awk 'BEGIN { printf "C1-1000000"; for (n = 1; n <= 1000000; n++) printf ",C%da", n; print "" }' \
+  > expected
+"$PROGRAM" in > out
+cmp expected out
+"$PROGRAM" out | cmp expected -
+
+# A range is never expanded into its stamps.
+[ "$(echo '5, 1-9223372036854775807, 0' | "$PROGRAM")" = 0-9223372036854775807 ]
+
+# A mistake at the very end still has its position.
+echo '7, 9-8' >> in
+code=0
+"$PROGRAM" in > out 2> err || code=$?
+[ "$code" = 1 ]
+[ ! -s out ]
+grep -qF 'line 1000001, column 4: "9-8": backward range' err
