@@ -1,8 +1,10 @@
 // Turns any list of entries into the one standard list that names the same stamps.
-import ./stamps { Entry }
+import ./stamps { Entry, Stamp, same_stamps, wants }
 
 // Joins the entries that overlap or touch, and sorts what's left by its first stamps.
 pub fn standardize(take entries: List<Entry>) -> List<Entry> {
+  claim same_stamps(result, old entries)
+
   entries.sort_by(entry => series_order(entry))
   var runs = join_neighbors(entries)
   runs.sort_by(run => catalog_order(run))
@@ -27,8 +29,19 @@ fn catalog_order(entry: Entry) -> (Str, Int, Int) {
 
 // The entries have to be in `series_order`.
 fn join_neighbors(entries: [Entry]) -> List<Entry> {
+  proved require every j in 0..entries.size {
+    every i in 0..j { series_order(entries[i]) <= series_order(entries[j]) }
+  }
+
+  claim same_stamps(result, entries)
+
   var runs = List<Entry>()
-  for entry in entries {
+  for at, entry in entries {
+    invariant same_stamps(runs, entries[..at])
+    invariant every run in runs {
+      every i in at..entries.size { series_order(run) <= series_order(entries[i]) }
+    }
+
     if runs.last() is some(run) and reaches(run, entry) {
       runs[runs.size - 1] = Entry { ..run, last: max(run.last, entry.last) }
     } else {
