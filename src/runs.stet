@@ -1,9 +1,10 @@
 // Turns any list of entries into the one standard list that names the same stamps.
-import ./stamps { Entry, Stamp, same_stamps, wants }
+import ./stamps { Entry, is_standard, same_stamps }
 
 // Joins the entries that overlap or touch, and sorts what's left by its first stamps.
 pub fn standardize(take entries: List<Entry>) -> List<Entry> {
   claim same_stamps(result, old entries)
+  claim is_standard(result)
 
   entries.sort_by(entry => series_order(entry))
   var runs = join_neighbors(entries)
@@ -27,17 +28,25 @@ fn catalog_order(entry: Entry) -> (Str, Int, Int) {
   }
 }
 
-// The entries have to be in `series_order`.
+spec fn are_all_apart(runs: [Entry]) -> Bool {
+  every j in 0..runs.size {
+    every i in 0..j { runs[i].is_apart_from(runs[j]) }
+  }
+}
+
 fn join_neighbors(entries: [Entry]) -> List<Entry> {
   proved require every j in 0..entries.size {
     every i in 0..j { series_order(entries[i]) <= series_order(entries[j]) }
   }
 
   claim same_stamps(result, entries)
+  claim are_all_apart(result)
 
   var runs = List<Entry>()
   for at, entry in entries {
     invariant same_stamps(runs, entries[..at])
+    invariant are_all_apart(runs)
+    invariant every run in runs { series_order(run) <= series_order(runs[runs.size - 1]) }
     invariant every run in runs {
       every i in at..entries.size { series_order(run) <= series_order(entries[i]) }
     }

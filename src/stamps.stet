@@ -31,3 +31,36 @@ pub spec fn wants(entries: [Entry], stamp: Stamp) -> Bool {
 pub spec fn same_stamps(a: [Entry], b: [Entry]) -> Bool {
   every stamp: Stamp { wants(a, stamp) == wants(b, stamp) }
 }
+
+// The catalog's order: by prefix, then number, then suffix, with a plain stamp before its
+// varieties.
+pub spec fn Stamp.is_before(self, other: Stamp) -> Bool {
+  if @prefix != other.prefix { return @prefix < other.prefix }
+  if @number != other.number { return @number < other.number }
+  other.suffix is some(theirs) and if @suffix is some(ours) { ours < theirs } else { true }
+}
+
+pub spec fn Entry.first_stamp(self) -> Stamp {
+  match @series {
+    :plain => Stamp { prefix: @prefix, number: @first, suffix: none }
+    :varieties_of(number) => Stamp { prefix: @prefix, number, suffix: u8(@first) }
+  }
+}
+
+// Two entries share no stamp, and no single range could replace them.
+pub spec fn Entry.is_apart_from(self, other: Entry) -> Bool {
+  @prefix != other.prefix
+    or @series != other.series
+    or @last + 1 < other.first
+    or other.last + 1 < @first
+}
+
+// The entries are sorted by their first stamps, and none of them overlap or could be joined.
+pub spec fn is_standard(entries: [Entry]) -> Bool {
+  every j in 0..entries.size {
+    every i in 0..j {
+      entries[i].first_stamp().is_before(entries[j].first_stamp())
+        and entries[i].is_apart_from(entries[j])
+    }
+  }
+}
