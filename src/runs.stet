@@ -1,5 +1,6 @@
 // Turns any list of entries into the one standard list that names the same stamps.
 import ./stamps { Entry, is_standard, same_stamps }
+import ./uniqueness { one_standard_list }
 
 // Joins the entries that overlap or touch, and sorts what's left by its first stamps.
 pub fn standardize(take entries: List<Entry>) -> List<Entry> {
@@ -10,6 +11,12 @@ pub fn standardize(take entries: List<Entry>) -> List<Entry> {
   var runs = join_neighbors(entries)
   runs.sort_by(run => catalog_order(run))
   runs
+}
+
+// Two lists that name the same stamps come out as the same entries.
+pub proof fn same_stamps_same_entries(a: List<Entry>, b: List<Entry>) {
+  require same_stamps(a, b)
+  claim standardize(a) == standardize(b) by { one_standard_list(standardize(a), standardize(b)) }
 }
 
 // Keeps each series together, so that the entries which can be joined are next to each other.
