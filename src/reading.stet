@@ -1,5 +1,8 @@
 // Reads a want list as a collector may have typed it. README.md defines the notation.
+part lemmas/reading
+
 import scan
+import ./spelling { end_text, entry_text, stamp_text }
 import ./stamps { Entry, Number, Prefix, Stamp, Suffix }
 
 // Why an entry is rejected.
@@ -64,6 +67,16 @@ fn word_end(text: [u8], start: Size) -> Size {
 }
 
 fn read_entry(text: [u8]) -> Entry {
+  claim every entry: Entry {
+    if text == entry_text(entry) { succeeds and result == entry }
+  }
+
+  prove every entry: Entry {
+    if text == entry_text(entry) { is_split_as(text, entry) }
+  } by {
+    entry_text_splits(entry)
+  }
+
   (before_dash, some(after_dash)) = text.cut('-') else {
     stamp = read_stamp(text)
     return range(stamp, stamp)
@@ -79,6 +92,18 @@ fn read_entry(text: [u8]) -> Entry {
 // The end of a range may leave out its start's prefix, as in C12-15, or its number too, as in
 // C12a-c.
 fn read_range_end(text: [u8], start: Stamp) -> Stamp {
+  claim every entry: Entry {
+    if text == end_text(entry) and start == entry.first_stamp() {
+      succeeds and result == entry.last_stamp()
+    }
+  }
+
+  prove every entry: Entry {
+    if entry.series is :plain {
+      end_text(entry) == stamp_text(Stamp { prefix: "", number: entry.last, suffix: none })
+    }
+  }
+
   if text is [letter] and letters.has(letter) {
     return Stamp { ..start, suffix: read_suffix(text) }
   }
@@ -89,6 +114,21 @@ fn read_range_end(text: [u8], start: Stamp) -> Stamp {
 
 // Decides what a range from one stamp to another means, if it has just one meaning.
 fn range(start: Stamp, end: Stamp) -> Entry {
+  spec are_plain = start.suffix is none and end.suffix is none
+  spec are_varieties = start.suffix is not none and end.suffix is not none
+  spec is_clear =
+    start.prefix == end.prefix and (are_plain or (are_varieties and start.number == end.number))
+  claim succeeds == (is_clear and not end.is_before(start))
+  claim if succeeds { result.first_stamp() == start and result.last_stamp() == end }
+
+  // It takes in the stamps from one end to the other, but never both plain ones and varieties.
+  claim if succeeds {
+    every stamp: Stamp {
+      is_between = not stamp.is_before(start) and not end.is_before(stamp)
+      result.names(stamp) == (is_between and (stamp.suffix is none) == are_plain)
+    }
+  }
+
   if start.prefix != end.prefix { fail Problem.mixed_prefixes }
   match (start.suffix, end.suffix) {
     (none, none) => {
@@ -105,6 +145,10 @@ fn range(start: Stamp, end: Stamp) -> Entry {
 }
 
 fn read_stamp(text: [u8]) -> Stamp {
+  claim every stamp: Stamp {
+    if text == stamp_text(stamp) { succeeds and result == stamp }
+  }
+
   number_at = text.skip(0, letters)
   suffix_at = text.skip(number_at, digits)
   if suffix_at == number_at or text.skip(suffix_at, letters) < text.size {

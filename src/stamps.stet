@@ -47,6 +47,8 @@ pub spec fn Entry.first_stamp(self) -> Stamp {
   }
 }
 
+pub spec fn Entry.last_stamp(self) -> Stamp { Entry { ..self, first: @last }.first_stamp() }
+
 // Two entries share no stamp, and no single range could replace them.
 pub spec fn Entry.is_apart_from(self, other: Entry) -> Bool {
   @prefix != other.prefix

@@ -4,4 +4,4 @@ import ./runs { standardize }
 import ./writing { write_list }
 
 // Returns one line, with its line break.
-pub fn normalize(text: Str) -> Text { write_list(standardize(read_list(text))) + "\n" }
+pub fn normalize(text: Str) -> Text { write_list(standardize(read_list(text))) }

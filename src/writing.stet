@@ -1,9 +1,17 @@
 // Writes entries in the standard notation, which repeats nothing and has no spaces.
+import ./spelling { entry_text, list_text }
 import ./stamps { Entry }
 
-pub fn write_list(entries: [Entry]) -> Text { entries.map(entry => write_entry(entry)).join(",") }
+// Returns one line, with its line break.
+pub fn write_list(entries: [Entry]) -> Text {
+  claim result.bytes == list_text(entries)
+
+  entries.map(entry => write_entry(entry)).join(",") + "\n"
+}
 
 fn write_entry(entry: Entry) -> Text {
+  claim result.bytes == entry_text(entry)
+
   var text = "{entry.prefix}"
   match entry.series {
     :plain => {
