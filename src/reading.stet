@@ -2,7 +2,7 @@
 part lemmas/reading
 
 import scan
-import ./spelling { end_text, entry_text, stamp_text }
+import ./spelling { end_text, entry_text, list_text, stamp_text }
 import ./stamps { Entry, Number, Prefix, Stamp, Suffix }
 
 // Why an entry is rejected.
@@ -27,11 +27,53 @@ const blanks = ascii_set(" \t")
 const letters = ascii_set_where(c => c is 'A'..='Z' | 'a'..='z')
 const digits = ascii_set("0123456789")
 
-pub fn read_list(typed: Str) -> List<Entry> {
-  // Editors add byte-order marks, and word processors turn hyphens into en dashes.
-  text = typed.trim_prefix("\u{feff}").replace("–", "-")
+pub fn read_list(text: Str) -> List<Entry> {
+  claim every list: List<Entry> {
+    if text.bytes == list_text(list) { succeeds and result == list }
+  }
+
+  prove every list: List<Entry> {
+    if text.bytes == list_text(list) {
+      every c in text.bytes { c < 128 }
+    }
+  } by {
+    list_text_is_clean(list)
+  }
+
+  read_entries(clean(text))
+}
+
+// Editors add byte-order marks, and word processors turn hyphens into en dashes.
+fn clean(text: Str) -> Text {
+  claim if (every c in text.bytes { c < 128 }) { result == text }
+
+  text.trim_prefix("\u{feff}").replace("–", "-")
+}
+
+fn read_entries(text: Str) -> List<Entry> {
+  claim every list: List<Entry> {
+    if text.bytes == list_text(list) { succeeds and result == list }
+  }
+
   var entries = List<Entry>(), start = text.bytes.skip(0, separators)
+  prove every list: List<Entry> {
+    if text.bytes == list_text(list) { text.bytes[start..] == text_after(list, 0) }
+  } by {
+    first_entry_is_found(list)
+  }
+
   while start < text.size {
+    invariant 0 <= start <= text.size
+    invariant every list: List<Entry> {
+      if text.bytes == list_text(list) { has_read(text.bytes, start, entries, list) }
+    }
+
+    prove every list: List<Entry> {
+      if text.bytes == list_text(list) { has_next(text.bytes, start, list, entries.size) }
+    } by {
+      next_entry_is_found(text.bytes, start, list, entries.size)
+    }
+
     end = entry_end(text, start)
     entry = read_entry(text.bytes[start..end]) catch problem {
       position = scan.position(text, start)
@@ -47,14 +89,28 @@ pub fn read_list(typed: Str) -> List<Entry> {
     start = text.bytes.skip(end, separators)
   }
 
+  prove every list: List<Entry> {
+    if text.bytes == list_text(list) { entries.size == list.size }
+  } by {
+    if entries.size < list.size { text_after_starts(list, entries.size) }
+  }
+
   entries
 }
 
 // An entry ends at the next separator, except that blanks beside a dash are part of a range. A line
 // break never is, so a list with dashes for bullets can't turn into ranges.
 fn entry_end(text: [u8], start: Size) -> Size {
+  claim every end: Size {
+    if ends_entry(text, start, end) { result == end }
+  }
+
   var end = word_end(text, start)
   loop {
+    invariant every at: Size {
+      if ends_entry(text, start, at) { end == at }
+    }
+
     next = text.skip(end, blanks)
     if next == text.size or separators.has(text[next]) { return end }
     if text[end - 1] != '-' and text[next] != '-' { return end }
