@@ -28,6 +28,8 @@ const letters = ascii_set_where(c => c is 'A'..='Z' | 'a'..='z')
 const digits = ascii_set("0123456789")
 
 pub fn read_list(text: Str) -> List<Entry> {
+  claim never panics
+  claim terminates
   claim every list: List<Entry> {
     if text.bytes == list_text(list) { succeeds and result == list }
   }
@@ -63,7 +65,9 @@ fn read_entries(text: Str) -> List<Entry> {
   }
 
   while start < text.size {
-    invariant 0 <= start <= text.size
+    invariant entries.size <= start <= text.size
+    invariant start == text.size or not separators.has(text[start])
+    decreases text.size - start
     invariant every list: List<Entry> {
       if text.bytes == list_text(list) { has_read(text.bytes, start, entries, list) }
     }
@@ -101,12 +105,18 @@ fn read_entries(text: Str) -> List<Entry> {
 // An entry ends at the next separator, except that blanks beside a dash are part of a range. A line
 // break never is, so a list with dashes for bullets can't turn into ranges.
 fn entry_end(text: [u8], start: Size) -> Size {
+  require start < text.size and not separators.has(text[start])
+  claim start < result <= text.size
+  claim result == text.size or separators.has(text[result])
   claim every end: Size {
     if ends_entry(text, start, end) { result == end }
   }
 
   var end = word_end(text, start)
   loop {
+    invariant start < end <= text.size
+    invariant end == text.size or separators.has(text[end])
+    decreases text.size - end
     invariant every at: Size {
       if ends_entry(text, start, at) { end == at }
     }

@@ -1,7 +1,26 @@
 // The whole job, from the text that a collector typed to its standard form.
 import ./reading { read_list }
-import ./runs { standardize }
+import ./runs { same_stamps_same_entries, standardize }
+import ./stamps { is_standard, same_stamps }
 import ./writing { write_list }
 
 // Returns one line, with its line break.
-pub fn normalize(text: Str) -> Text { write_list(standardize(read_list(text))) }
+pub fn normalize(text: Str) -> Text {
+  claim succeeds == (read_list(text) succeeds)
+  claim if succeeds { same_stamps(read_list(result), read_list(text)) }
+  claim if succeeds { is_standard(read_list(result)) }
+
+  write_list(standardize(read_list(text)))
+}
+
+pub proof fn same_stamps_same_output(a: Str, b: Str) {
+  require read_list(a) succeeds, read_list(b) succeeds, same_stamps(read_list(a), read_list(b))
+  claim normalize(a) == normalize(b) by { same_stamps_same_entries(read_list(a), read_list(b)) }
+}
+
+pub proof fn second_run_changes_nothing(text: Str) {
+  require normalize(text) succeeds
+  claim normalize(normalize(text)) == normalize(text) by {
+    same_stamps_same_output(normalize(text), text)
+  }
+}
