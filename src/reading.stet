@@ -2,7 +2,7 @@
 part lemmas/reading
 
 import scan
-import ./spelling { end_text, entry_text, list_text, stamp_text }
+import ./spelling { end_text, entry_text, list_text, stamp_text, written_size }
 import ./stamps { Entry, Number, Prefix, Stamp, Suffix }
 
 // Why an entry is rejected.
@@ -30,6 +30,7 @@ const digits = ascii_set("0123456789")
 pub fn read_list(text: Str) -> List<Entry> {
   claim never panics
   claim terminates
+  claim if succeeds { written_size(result) <= text.size + 1 }
   claim every list: List<Entry> {
     if text.bytes == list_text(list) { succeeds and result == list }
   }
@@ -53,6 +54,7 @@ fn clean(text: Str) -> Text {
 }
 
 fn read_entries(text: Str) -> List<Entry> {
+  claim if succeeds { written_size(result) <= text.size + 1 }
   claim every list: List<Entry> {
     if text.bytes == list_text(list) { succeeds and result == list }
   }
@@ -67,6 +69,7 @@ fn read_entries(text: Str) -> List<Entry> {
   while start < text.size {
     invariant entries.size <= start <= text.size
     invariant start == text.size or not separators.has(text[start])
+    invariant written_size(entries) <= if start < text.size { start } else { text.size + 1 }
     decreases text.size - start
     invariant every list: List<Entry> {
       if text.bytes == list_text(list) { has_read(text.bytes, start, entries, list) }
@@ -133,6 +136,7 @@ fn word_end(text: [u8], start: Size) -> Size {
 }
 
 fn read_entry(text: [u8]) -> Entry {
+  claim if succeeds { entry_text(result).size <= text.size }
   claim every entry: Entry {
     if text == entry_text(entry) { succeeds and result == entry }
   }
@@ -158,6 +162,7 @@ fn read_entry(text: [u8]) -> Entry {
 // The end of a range may leave out its start's prefix, as in C12-15, or its number too, as in
 // C12a-c.
 fn read_range_end(text: [u8], start: Stamp) -> Stamp {
+  claim if succeeds and result.suffix is none { decimal(result.number).size <= text.size }
   claim every entry: Entry {
     if text == end_text(entry) and start == entry.first_stamp() {
       succeeds and result == entry.last_stamp()
@@ -211,6 +216,13 @@ fn range(start: Stamp, end: Stamp) -> Entry {
 }
 
 fn read_stamp(text: [u8]) -> Stamp {
+  // The stamp is the one that was typed, with its prefix in capitals.
+  claim if succeeds {
+    size = result.prefix.size
+    size <= text.size
+      and stamp_text(result) == text[..size].map(c => c.upper_ascii()) + text[size..]
+  }
+
   claim every stamp: Stamp {
     if text == stamp_text(stamp) { succeeds and result == stamp }
   }
@@ -234,6 +246,8 @@ fn read_prefix(text: [u8]) -> Prefix {
 
 // A leading zero is more likely a slip than padding: 012 for O12, or 1,050 for 1050.
 fn read_number(text: [u8]) -> Number {
+  claim if succeeds { decimal(result) == text } by { one_decimal(text) }
+
   if text.size > 1 and text[0] == '0' { fail Problem.leading_zero }
   text.parse_digits(10) else fail Problem.too_large
 }

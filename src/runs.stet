@@ -1,4 +1,5 @@
 // Turns any list of entries into the one standard list that names the same stamps.
+import ./spelling { entry_text, written_size }
 import ./stamps { Entry, is_standard, same_stamps }
 import ./uniqueness { one_standard_list }
 
@@ -6,6 +7,7 @@ import ./uniqueness { one_standard_list }
 pub fn standardize(take entries: List<Entry>) -> List<Entry> {
   claim same_stamps(result, old entries)
   claim is_standard(result)
+  claim written_size(result) <= written_size(old entries)
 
   entries.sort_by(entry => series_order(entry))
   var runs = join_neighbors(entries)
@@ -48,24 +50,33 @@ fn join_neighbors(entries: [Entry]) -> List<Entry> {
 
   claim same_stamps(result, entries)
   claim are_all_apart(result)
+  claim written_size(result) <= written_size(entries)
 
   var runs = List<Entry>()
   for at, entry in entries {
     invariant same_stamps(runs, entries[..at])
     invariant are_all_apart(runs)
+    invariant written_size(runs) <= written_size(entries[..at])
     invariant every run in runs { series_order(run) <= series_order(runs[runs.size - 1]) }
     invariant every run in runs {
       every i in at..entries.size { series_order(run) <= series_order(entries[i]) }
     }
 
     if runs.last() is some(run) and reaches(run, entry) {
-      runs[runs.size - 1] = Entry { ..run, last: max(run.last, entry.last) }
+      runs[runs.size - 1] = extended(run, entry)
     } else {
       runs.push(entry)
     }
   }
 
   runs
+}
+
+fn extended(run: Entry, next: Entry) -> Entry {
+  proved require reaches(run, next)
+  claim entry_text(result).size <= entry_text(run).size + 1 + entry_text(next).size
+
+  Entry { ..run, last: max(run.last, next.last) }
 }
 
 // Whether `next` is in the same series as `run`, and starts no later than just past its end.

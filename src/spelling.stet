@@ -22,3 +22,14 @@ pub spec fn entry_text(entry: Entry) -> [u8] {
 pub spec fn list_text(entries: [Entry]) -> [u8] {
   entries.map(entry => entry_text(entry)).join(",") + ['\n']
 }
+
+// The characters that the entries take, counting the comma or the line break after each.
+pub spec fn written_size(entries: [Entry]) -> Int {
+  entries.sum(entry => entry_text(entry).size + 1)
+}
+
+pub proof fn list_text_size(entries: [Entry]) {
+  claim list_text(entries).size == max(written_size(entries), 1)
+
+  if entries.size > 1 { list_text_size(entries[..entries.size - 1]) }
+}

@@ -1,6 +1,7 @@
 // The whole job, from the text that a collector typed to its standard form.
 import ./reading { read_list }
 import ./runs { same_stamps_same_entries, standardize }
+import ./spelling { list_text_size }
 import ./stamps { is_standard, same_stamps }
 import ./writing { write_list }
 
@@ -9,6 +10,9 @@ pub fn normalize(text: Str) -> Text {
   claim succeeds == (read_list(text) succeeds)
   claim if succeeds { same_stamps(read_list(result), read_list(text)) }
   claim if succeeds { is_standard(read_list(result)) }
+  claim if succeeds { result.size <= text.size + 1 } by {
+    list_text_size(standardize(read_list(text)))
+  }
 
   write_list(standardize(read_list(text)))
 }
@@ -23,4 +27,11 @@ pub proof fn second_run_changes_nothing(text: Str) {
   claim normalize(normalize(text)) == normalize(text) by {
     same_stamps_same_output(normalize(text), text)
   }
+}
+
+// The 1 is the line break at the end, which `other` may leave out.
+pub proof fn no_list_is_shorter(text: Str, other: Str) {
+  require read_list(text) succeeds, read_list(other) succeeds
+  require same_stamps(read_list(text), read_list(other))
+  claim normalize(text).size <= other.size + 1 by { same_stamps_same_output(text, other) }
 }
