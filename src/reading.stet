@@ -67,7 +67,6 @@ fn read_entries(text: Str) -> List<Entry> {
   }
 
   while start < text.size {
-    invariant entries.size <= start <= text.size
     invariant start == text.size or not separators.has(text[start])
     invariant written_size(entries) <= if start < text.size { start } else { text.size + 1 }
     decreases text.size - start

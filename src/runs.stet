@@ -55,6 +55,8 @@ fn join_neighbors(entries: [Entry]) -> List<Entry> {
   var runs = List<Entry>()
   for at, entry in entries {
     invariant same_stamps(runs, entries[..at])
+
+    // The entries still to come start later, so only the last run can grow, and the gaps stay.
     invariant are_all_apart(runs)
     invariant written_size(runs) <= written_size(entries[..at])
     invariant every run in runs { series_order(run) <= series_order(runs[runs.size - 1]) }

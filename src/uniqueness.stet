@@ -5,6 +5,7 @@ pub proof fn one_standard_list(a: [Entry], b: [Entry]) {
   require is_standard(a), is_standard(b), same_stamps(a, b)
   claim a == b
 
+  // Each list has all of the other's entries, and both are sorted in the same way.
   prove every entry in a { b.has(entry) } by { entry_is_shared(a, b, entry) }
   prove every entry in b { a.has(entry) } by { entry_is_shared(b, a, entry) }
 
@@ -15,8 +16,6 @@ pub proof fn one_standard_list(a: [Entry], b: [Entry]) {
 proof fn entry_is_shared(a: [Entry], b: [Entry], entry: Entry) {
   require is_standard(a), is_standard(b), same_stamps(a, b), a.has(entry)
   claim b.has(entry)
-
-  prove wants(a, entry.first_stamp())
 
   if b.first_where(other => other.names(entry.first_stamp())) is some(other) {
     stays_within(a, b, entry, other)

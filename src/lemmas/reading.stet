@@ -1,3 +1,4 @@
+// The lemmas which show that the reader undoes the writer.
 part of reading
 
 // The bytes that a stamp is written with.
@@ -30,7 +31,7 @@ spec fn text_after(list: [Entry], count: Int) -> [u8] {
   if 0 <= count < list.size { list_text(list[count..]) } else { [] }
 }
 
-// A word has no separators, and nothing that could join it to the next.
+// A word has only ASCII characters, and no separators.
 spec fn is_word(text: [u8]) -> Bool {
   text.size > 0 and every c in text { c < 128 and not separators.has(c) }
 }
@@ -105,8 +106,5 @@ proof fn first_entry_is_found(list: [Entry]) {
   spec text = list_text(list)
   claim text[text.skip(0, separators)..] == text_after(list, 0)
 
-  if list.size > 0 {
-    text_after_starts(list, 0)
-    entry_is_word(list[0])
-  }
+  if list.size > 0 { entry_is_word(list[0]) }
 }
