@@ -17,3 +17,12 @@
 4. Running the command on its own output changes nothing.
 5. The output is sorted by prefix, number and suffix, and no way to write the list is shorter.
 6. A backward or ambiguous range is never guessed at. I'm told where it is, and get no list.
+
+## Other rules that a user would notice
+- Input is UTF-8, and a byte-order mark at its start is ignored. An entry that holds other bytes is
+  rejected like any other bad entry.
+- In a position, lines end at LF or CR LF, and columns count characters from 1. A tab is one column.
+- A message quotes up to 60 bytes of the bad entry, with any en dash shown as a hyphen.
+- A range of one stamp, such as `5-5`, is accepted as that stamp.
+- A list can't have comments or headings, since the output would lose them.
+- `-` as the file means standard input.
