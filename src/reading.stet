@@ -152,7 +152,7 @@ fn read_entry(text: [u8]) -> Entry {
   }
 
   if after_dash.has('-') { fail Problem.extra_dash }
-  (left, right) = (before_dash.trim(), after_dash.trim())
+  (left, right) = (before_dash.trim_chars(blanks), after_dash.trim_chars(blanks))
   if left.is_empty() or right.is_empty() { fail Problem.open_ended }
   start = read_stamp(left)
   range(start, read_range_end(right, start))

@@ -55,6 +55,11 @@ test "a range may have blanks beside its dash, and an en dash" {
     == [plain(1, 3), plain(5, 5)]
 }
 
+test "a form feed isn't a blank, at any end of a stamp or a range" {
+  text = each("1-\u{c}3", "1\u{c}-3", "\u{c}1-3", "1-3\u{c}", "1 - \u{c}3", "1a-\u{c}c", "1\u{c}")
+  expect read_list(text) fails Rejection { line: 1, column: 1, problem: :not_a_stamp, .. }
+}
+
 test "a range never continues past a comma or a line break" {
   expect read_list(each("1-,3", "1, -3", "1-\n3", "1 - \r\n3", "1\n- 3")) fails Rejection {
     problem: :open_ended,

@@ -11,8 +11,8 @@ spec fn is_split_as(text: [u8], entry: Entry) -> Bool {
   (left, after_dash) = text.cut('-')
   right =
     after_dash else return entry.first == entry.last and text == stamp_text(entry.first_stamp())
-  left.trim() == stamp_text(entry.first_stamp())
-    and right.trim() == end_text(entry)
+  left.trim_chars(blanks) == stamp_text(entry.first_stamp())
+    and right.trim_chars(blanks) == end_text(entry)
     and not right.has('-')
 }
 
@@ -21,7 +21,7 @@ proof fn entry_text_splits(entry: Entry) {
 
   start = stamp_text(entry.first_stamp())
   prove is_alphanumeric(start) and is_alphanumeric(end_text(entry))
-  prove start.trim() == start and end_text(entry).trim() == end_text(entry)
+  prove start.trim_chars(blanks) == start and end_text(entry).trim_chars(blanks) == end_text(entry)
   cut_join(start, '-', end_text(entry))
 }
 
