@@ -14,7 +14,8 @@ input, and prints one line. It never changes the file.
     wantlist: line 1, column 4: "15-12": backward range: it ends before it starts
 
 It exits with 0 if it printed the list, 1 if the list is rejected, 2 for a wrong argument or a file
-that can't be read, and 3 if the output couldn't be written.
+that can't be read, and 3 if the list couldn't be written. A closed pipe, as with `| head`, ends it
+quietly with 141.
 
 ## What you can write
 

@@ -1,5 +1,6 @@
 // These tests run the real main on a simulated machine.
 import server/scenarios { CommandResult, run_command, start_command, write_file }
+import ./reading { Problem }
 
 const messy = "C3, c1; C2\n14 12 - 13, 13a\n12b, 12a, 12c, 7, 7\n"
 const standard = "7,12-14,12a-c,13a,C1-3\n"
@@ -42,11 +43,39 @@ test "a bad range is reported with its position, and no list is printed" with sc
   })
 }
 
+// An entry that has the problem, and what its writer is told. A new problem needs a row here.
+table sample(problem: Problem) -> (Str, Str) {
+  :not_a_stamp     => ("#12", "expected a stamp such as 12 or C12a, or a range such as C12-15 or 12a-c")
+  :bad_suffix      => ("12A", "a suffix is one lower-case letter")
+  :leading_zero    => ("012", "a number can't begin with 0")
+  :too_large       => ("9223372036854775808", "a number can't be above 9223372036854775807")
+  :backward        => ("12c - a", "backward range: it ends before it starts")
+  :open_ended      => ("12-", "ambiguous range: one of its ends is missing")
+  :extra_dash      => ("1-3-5", "ambiguous range: it has more than one dash")
+  :mixed_prefixes  => ("1-C5", "ambiguous range: its ends have different prefixes")
+  :mixed_kinds     => ("12a-13", "ambiguous range: one end is a variety, and the other is a plain number")
+  :mixed_varieties => ("12a-14a", "ambiguous range: its ends are varieties of different numbers")
+}
+
+test "each problem has its own message" with scenarios {
+  with_tool(() => {
+    for problem in Problem.all {
+      (entry, message) = sample(problem)
+      expect run_command("", input: "1\n2\n3, {entry}, 4")
+        == rejected("line 3, column 4: \"{entry}\": {message}")
+    }
+  })
+}
+
 test "a message shows only the start of a long entry" with scenarios {
   with_tool(() => {
     quoted = "\"{"0".repeat(60)}...\""
     expect run_command("", input: "0".repeat(61))
       == rejected("line 1, column 1: {quoted}: a number can't begin with 0")
+    expect run_command("", input: "0".repeat(60)).stderr.contains("\"{"0".repeat(60)}\"")
+
+    // The 60th byte is inside a character, which is left out whole.
+    expect run_command("", input: "{"0".repeat(59)}é").stderr.contains("\"{"0".repeat(59)}...\"")
   })
 }
 

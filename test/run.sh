@@ -33,5 +33,22 @@ diff /dev/null out
 expect_exit 2 "$PROGRAM" missing
 expect_text err 'no such file or folder'
 
+mkdir folder
+expect_exit 2 "$PROGRAM" folder
+diff /dev/null out
+expect_exit 2 "$PROGRAM" < folder
+diff /dev/null out
+
+# The output is open only for reading. A short list is lost at the last flush, and a long one before.
+awk 'BEGIN { for (n = 0; n < 200000; n += 2) print n }' > long
+for list in in long; do
+  expect_exit 3 sh -c '"$PROGRAM" "$1" 1< /dev/null' sh "$list"
+  expect_text err 'wantlist: the output is incomplete: '
+  if [ -c /dev/full ]; then
+    expect_exit 3 sh -c '"$PROGRAM" "$1" > /dev/full' sh "$list"
+    expect_text err 'wantlist: the output is incomplete: "standard output": the disk is full'
+  fi
+done
+
 expect_exit 0 "$PROGRAM" --help
 expect_text out usage
