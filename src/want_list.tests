@@ -1,4 +1,6 @@
-// Compares the whole job with a model that lists every stamp, and shares no code with it.
+// Compares the whole job with two models that share no code with it: the one here, which lists
+// every stamp, and a plain reader, which says which texts are rejected, where and why.
+import ./reading_model { read_slowly, to_text }
 
 // These are few, so that entries often overlap or touch. The numbers cross from one digit to two.
 table Category | text: Str {
@@ -48,6 +50,10 @@ fn Typed.text(self) -> Text {
   if first == last { "{stem}{first}" } else { "{stem}{first}{@dash.text}{last}" }
 }
 
+fn type_out(list: [Typed]) -> Text {
+  list.map(typed => typed.text() + typed.separator.text).join("")
+}
+
 fn Typed.stamps(self) -> List<Text> {
   var stamps = List<Text>()
   match @wish {
@@ -91,7 +97,7 @@ fn model(wanted: Set<Text>) -> Text {
 test "a messy list comes out as the model says, and stays that way" (list: List<Typed>) {
   stamps = list.flat_map(typed => typed.stamps())
   expected = model(Set.of(stamps))
-  expect normalize(list.map(typed => typed.text() + typed.separator.text).join("")) == expected
+  expect normalize(type_out(list)) == expected
   expect normalize(stamps.join(" ")) == expected
   expect normalize(expected) == expected
 }
@@ -102,31 +108,86 @@ test "numbers sort by value, and prefixes by the alphabet" {
   expect normalize("E1 CE1 C100 C20 B5 100 20b 20 3") == "3,20,20b,100,B5,C20,C100,CE1,E1\n"
 }
 
-// Tries `text`, and every text that it begins which is up to `extra` characters longer.
-fn check_texts_from(text: Str, extra: Size) {
-  output = normalize(text) catch _ { "" }
-  if not output.is_empty() {
-    expect output.size <= text.size + 1
-    expect normalize(output) == output
-  }
-
-  if extra == 0 { return }
-  for next in "C12ab-, ".chars { check_texts_from("{text}{next}", extra - 1) }
-}
-
-test "every short text is rejected, or comes out no longer and stays that way" {
-  check_texts_from("", 6)
-}
-
-test "a damaged list is rejected at a place that's in it, or is normalized" (at: u8, byte: u8?) {
-  var bytes = copy "\u{feff}C12a–c, 7 - 9;\r\nrw10-RW12 0".bytes
-  index = Int(at) % bytes.size
-  if byte is some(new_byte) { bytes[index] = new_byte } else { bytes.truncate(index) }
-  text = bytes.utf8_lossy()
-  output = normalize(text) catch rejection {
-    expect 1 <= rejection.column <= text.lines()[rejection.line - 1].char_count()
+// The text is read or rejected just as the plain reader says. If it's read, it comes out no longer,
+// and stays that way.
+fn check_text(text: Str) {
+  entries = read_slowly(text) catch expected {
+    expect rejection_of(text) == expected
     return
   }
 
+  expect read_list(text) == entries
+  output = normalize(text)
+  expect output.size <= text.size + 1
   expect normalize(output) == output
+}
+
+fn rejection_of(text: Str) -> reading.Rejection? {
+  _ = normalize(text) catch rejection { return rejection }
+  none
+}
+
+// Tries `text`, and every text that it begins which is up to `extra` characters longer.
+fn check_texts_from(text: Str, alphabet: Str, extra: Size) {
+  check_text(text)
+  if extra == 0 { return }
+  for next in alphabet.chars { check_texts_from("{text}{next}", alphabet, extra - 1) }
+}
+
+test "every short text is read or rejected as the plain reader says" {
+  set_time_limit(120s)
+  check_texts_from("", "C12ab-, ", 6)
+}
+
+test "every short text of rarer characters is read or rejected as the plain reader says" {
+  check_texts_from("", "09z–;\t\r\n\u{c}\u{feff}é", 4)
+}
+
+// This has every part of the notation.
+const sample_list = "\u{feff}C12a–c, 7 - 9;\r\nrw10-RW12 0\n5a-\t5b e3b-E3d"
+
+test "any character, put in or typed over anywhere in a list, is handled as the plain reader says" {
+  chars = sample_list.char_list()
+  strays =
+    List.filled_by(128, code => Char(u8(code))) + "–—−é１\u{85}\u{a0}\u{2028}\u{feff}".char_list()
+  for at in 0..=chars.size {
+    for stray in strays {
+      for rest in [at, min(at + 1, chars.size)] {
+        check_text(to_text(chars[..at]) + "{stray}" + to_text(chars[rest..]))
+      }
+    }
+  }
+}
+
+test "a damaged list is read or rejected as the plain reader says" (at: u8, byte: u8?) {
+  var bytes = copy sample_list.bytes
+  index = Int(at) % bytes.size
+  if byte is some(new_byte) { bytes[index] = new_byte } else { bytes.truncate(index) }
+  check_text(bytes.utf8_lossy())
+}
+
+test "every pair of ends, good or bad, is read or rejected as the plain reader says" {
+  var ends = List<Text>()
+  for prefix in ["", "C", "c", "CE"] {
+    for number in ["", "0", "07", "9", "12", "9223372036854775807", "9223372036854775808"] {
+      for suffix in ["", "a", "z", "A", "ab"] { ends.push("{prefix}{number}{suffix}") }
+    }
+  }
+
+  for left in ends {
+    for right in ends { check_text("{left}-{right}") }
+  }
+}
+
+test "a bad entry is found at its own place in a messy list" (
+  above: List<Typed>,
+  below: List<Typed>,
+) {
+  start = type_out(above)
+  expect rejection_of("{start}C9 – 4 {type_out(below)}12A") == reading.Rejection {
+    line: start.count("\n") + 1,
+    column: (start.split('\n').last() else "").char_count() + 1,
+    entry: "C9 - 4",
+    problem: :backward,
+  }
 }
