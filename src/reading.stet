@@ -2,6 +2,7 @@
 part lemmas/reading
 
 import scan
+import ./notation { spells_end, spells_entry, spells_stamp }
 import ./spelling { end_text, entry_text, list_text, stamp_text, written_size }
 import ./stamps { Entry, Number, Prefix, Stamp, Suffix }
 
@@ -136,14 +137,15 @@ fn word_end(text: [u8], start: Size) -> Size {
 
 fn read_entry(text: [u8]) -> Entry {
   claim if succeeds { entry_text(result).size <= text.size }
+  claim if succeeds { spells_entry(text, result) }
   claim every entry: Entry {
-    if text == entry_text(entry) { succeeds and result == entry }
+    if spells_entry(text, entry) { succeeds and result == entry }
   }
 
-  prove every entry: Entry {
-    if text == entry_text(entry) { is_split_as(text, entry) }
+  claim every entry: Entry {
+    if text == entry_text(entry) { succeeds and result == entry }
   } by {
-    entry_text_splits(entry)
+    entry_text_spells(entry)
   }
 
   (before_dash, some(after_dash)) = text.cut('-') else {
@@ -151,6 +153,7 @@ fn read_entry(text: [u8]) -> Entry {
     return range(stamp, stamp)
   }
 
+  proof trim_keeps_dash(after_dash)
   if after_dash.has('-') { fail Problem.extra_dash }
   (left, right) = (before_dash.trim_chars(blanks), after_dash.trim_chars(blanks))
   if left.is_empty() or right.is_empty() { fail Problem.open_ended }
@@ -162,16 +165,9 @@ fn read_entry(text: [u8]) -> Entry {
 // C12a-c.
 fn read_range_end(text: [u8], start: Stamp) -> Stamp {
   claim if succeeds and result.suffix is none { decimal(result.number).size <= text.size }
-  claim every entry: Entry {
-    if text == end_text(entry) and start == entry.first_stamp() {
-      succeeds and result == entry.last_stamp()
-    }
-  }
-
-  prove every entry: Entry {
-    if entry.series is :plain {
-      end_text(entry) == stamp_text(Stamp { prefix: "", number: entry.last, suffix: none })
-    }
+  claim if succeeds { spells_end(text, start, result) }
+  claim every end: Stamp {
+    if spells_end(text, start, end) { succeeds and result == end }
   }
 
   if text is [letter] and letters.has(letter) {
@@ -215,15 +211,9 @@ fn range(start: Stamp, end: Stamp) -> Entry {
 }
 
 fn read_stamp(text: [u8]) -> Stamp {
-  // The stamp is the one that was typed, with its prefix in capitals.
-  claim if succeeds {
-    size = result.prefix.size
-    size <= text.size
-      and stamp_text(result) == text[..size].map(c => c.upper_ascii()) + text[size..]
-  }
-
+  claim if succeeds { spells_stamp(text, result) }
   claim every stamp: Stamp {
-    if text == stamp_text(stamp) { succeeds and result == stamp }
+    if spells_stamp(text, stamp) { succeeds and result == stamp }
   }
 
   number_at = text.skip(0, letters)
