@@ -1,10 +1,13 @@
 // Reads a want list as a collector may have typed it. README.md defines the notation.
-part lemmas/reading
+part lemmas/pieces, lemmas/reading
 
 import scan
-import ./notation { spells_end, spells_entry, spells_stamp }
+import ./notation {
+  asks_for, has_entry, has_entry_before, has_only_entries_before, is_entry, is_gap, is_piece,
+  is_stop, is_want_list, plain_text, spells_end, spells_entry, spells_stamp,
+}
 import ./spelling { end_text, entry_text, list_text, stamp_text, written_size }
-import ./stamps { Entry, Number, Prefix, Stamp, Suffix }
+import ./stamps { Entry, Number, Prefix, Stamp, Suffix, wants }
 
 // Why an entry is rejected.
 pub table Problem | message: Str {
@@ -31,6 +34,11 @@ const digits = ascii_set("0123456789")
 pub fn read_list(text: Str) -> List<Entry> {
   claim never panics
   claim terminates
+  claim succeeds == is_want_list(text)
+  claim if succeeds {
+    every stamp: Stamp { wants(result, stamp) == asks_for(text, stamp) }
+  }
+
   claim if succeeds { written_size(result) <= text.size + 1 }
   claim every list: List<Entry> {
     if text.bytes == list_text(list) { succeeds and result == list }
@@ -49,12 +57,15 @@ pub fn read_list(text: Str) -> List<Entry> {
 
 // Editors add byte-order marks, and word processors turn hyphens into en dashes.
 fn clean(text: Str) -> Text {
+  claim result.bytes == plain_text(text)
   claim if (every c in text.bytes { c < 128 }) { result == text }
 
   text.trim_prefix("\u{feff}").replace("–", "-")
 }
 
 fn read_entries(text: Str) -> List<Entry> {
+  claim succeeds == has_only_entries_before(text, text.size)
+  claim if succeeds { are_entries_before(text, text.size, result) }
   claim if succeeds { written_size(result) <= text.size + 1 }
   claim every list: List<Entry> {
     if text.bytes == list_text(list) { succeeds and result == list }
@@ -67,7 +78,11 @@ fn read_entries(text: Str) -> List<Entry> {
     first_entry_is_found(list)
   }
 
+  proof separators_are_gaps(text, -1)
   while start < text.size {
+    invariant start == text.size or is_gap(text, start - 1)
+    invariant has_only_entries_before(text, start)
+    invariant are_entries_before(text, start, entries)
     invariant start == text.size or not separators.has(text[start])
     invariant written_size(entries) <= if start < text.size { start } else { text.size + 1 }
     decreases text.size - start
@@ -92,6 +107,7 @@ fn read_entries(text: Str) -> List<Entry> {
       }
     }
 
+    proof piece_is_read(text, start, end, entries, entry)
     entries.push(entry)
     start = text.bytes.skip(end, separators)
   }
@@ -110,6 +126,7 @@ fn read_entries(text: Str) -> List<Entry> {
 fn entry_end(text: [u8], start: Size) -> Size {
   require start < text.size and not separators.has(text[start])
   claim start < result <= text.size
+  claim is_gap(text, result) and every at in start..result { not is_gap(text, at) }
   claim result == text.size or separators.has(text[result])
   claim every end: Size {
     if ends_entry(text, start, end) { result == end }
@@ -118,6 +135,8 @@ fn entry_end(text: [u8], start: Size) -> Size {
   var end = word_end(text, start)
   loop {
     invariant start < end <= text.size
+    invariant not separators.has(text[end - 1])
+    invariant every at in start..end { not is_gap(text, at) }
     invariant end == text.size or separators.has(text[end])
     decreases text.size - end
     invariant every at: Size {
@@ -125,6 +144,7 @@ fn entry_end(text: [u8], start: Size) -> Size {
     }
 
     next = text.skip(end, blanks)
+    proof blanks_after_word(text, end)
     if next == text.size or separators.has(text[next]) { return end }
     if text[end - 1] != '-' and text[next] != '-' { return end }
     end = word_end(text, next)

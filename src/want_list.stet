@@ -1,4 +1,5 @@
 // The whole job, from the text that a collector typed to its standard form.
+import ./notation { ask_for_same_stamps, is_want_list }
 import ./reading { read_list }
 import ./runs { same_stamps_same_entries, standardize }
 import ./spelling { list_text_size }
@@ -14,11 +15,15 @@ pub fn normalize(text: Str) -> Text {
     list_text_size(standardize(read_list(text)))
   }
 
+  // It accepts just what the notation allows, and no stamp is added or lost.
+  claim succeeds == is_want_list(text)
+  claim if succeeds { is_want_list(result) and ask_for_same_stamps(result, text) }
+
   write_list(standardize(read_list(text)))
 }
 
 pub proof fn same_stamps_same_output(a: Str, b: Str) {
-  require read_list(a) succeeds, read_list(b) succeeds, same_stamps(read_list(a), read_list(b))
+  require read_list(a) succeeds, read_list(b) succeeds, ask_for_same_stamps(a, b)
   claim normalize(a) == normalize(b) by { same_stamps_same_entries(read_list(a), read_list(b)) }
 }
 
@@ -31,7 +36,9 @@ pub proof fn second_run_changes_nothing(text: Str) {
 
 // The 1 is the line break at the end, which `other` may leave out.
 pub proof fn no_list_is_shorter(text: Str, other: Str) {
-  require read_list(text) succeeds, read_list(other) succeeds
-  require same_stamps(read_list(text), read_list(other))
-  claim normalize(text).size <= other.size + 1 by { same_stamps_same_output(text, other) }
+  require read_list(text) succeeds, read_list(other) succeeds, ask_for_same_stamps(text, other)
+  claim normalize(text).size <= other.size + 1 by {
+    same_stamps_same_entries(read_list(text), read_list(other))
+    list_text_size(standardize(read_list(other)))
+  }
 }
