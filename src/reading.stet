@@ -2,6 +2,10 @@
 part lemmas/pieces, lemmas/reading
 
 import scan
+import ./mistakes {
+  column_after, line_after, ends_clash, has_problem, is_misspelled, is_misspelled_end,
+  reports_first_mistake, reports_mistake_at,
+}
 import ./notation {
   asks_for, has_entry, has_entry_before, has_only_entries_before, is_entry, is_gap, is_piece,
   is_stop, is_want_list, plain_text, spells_end, spells_entry, spells_stamp,
@@ -35,6 +39,7 @@ pub fn read_list(text: Str) -> List<Entry> {
   claim never panics
   claim terminates
   claim succeeds == is_want_list(text)
+  claim if fails Rejection(rejection) { reports_first_mistake(plain_text(text), rejection) }
   claim if succeeds {
     every stamp: Stamp { wants(result, stamp) == asks_for(text, stamp) }
   }
@@ -66,6 +71,7 @@ fn clean(text: Str) -> Text {
 fn read_entries(text: Str) -> List<Entry> {
   claim succeeds == has_only_entries_before(text, text.size)
   claim if succeeds { are_entries_before(text, text.size, result) }
+  claim if fails Rejection(rejection) { reports_first_mistake(text, rejection) }
   claim if succeeds { written_size(result) <= text.size + 1 }
   claim every list: List<Entry> {
     if text.bytes == list_text(list) { succeeds and result == list }
@@ -98,13 +104,7 @@ fn read_entries(text: Str) -> List<Entry> {
 
     end = entry_end(text, start)
     entry = read_entry(text.bytes[start..end]) catch problem {
-      position = scan.position(text, start)
-      fail Rejection {
-        line: position.line,
-        column: position.column,
-        entry: text[start..end],
-        problem,
-      }
+      fail reject(text, start, end, problem)
     }
 
     proof piece_is_read(text, start, end, entries, entry)
@@ -119,6 +119,15 @@ fn read_entries(text: Str) -> List<Entry> {
   }
 
   entries
+}
+
+fn reject(text: Str, start: Size, end: Size, problem: Problem) -> Rejection {
+  require start <= end <= text.size
+  claim result.line == line_after(text.bytes[..start])
+  claim result.column == column_after(text.bytes[..start])
+
+  position = scan.position(text, start)
+  Rejection { line: position.line, column: position.column, entry: text[start..end], problem }
 }
 
 // An entry ends at the next separator, except that blanks beside a dash are part of a range. A line
@@ -158,6 +167,7 @@ fn word_end(text: [u8], start: Size) -> Size {
 fn read_entry(text: [u8]) -> Entry {
   claim if succeeds { entry_text(result).size <= text.size }
   claim if succeeds { spells_entry(text, result) }
+  claim if fails Problem(problem) { has_problem(text, problem) }
   claim every entry: Entry {
     if spells_entry(text, entry) { succeeds and result == entry }
   }
@@ -186,6 +196,7 @@ fn read_entry(text: [u8]) -> Entry {
 fn read_range_end(text: [u8], start: Stamp) -> Stamp {
   claim if succeeds and result.suffix is none { decimal(result.number).size <= text.size }
   claim if succeeds { spells_end(text, start, result) }
+  claim if fails Problem(problem) { is_misspelled_end(text, problem) }
   claim every end: Stamp {
     if spells_end(text, start, end) { succeeds and result == end }
   }
@@ -206,6 +217,7 @@ fn range(start: Stamp, end: Stamp) -> Entry {
     start.prefix == end.prefix and (are_plain or (are_varieties and start.number == end.number))
   claim succeeds == (is_clear and not end.is_before(start))
   claim if succeeds { result.first_stamp() == start and result.last_stamp() == end }
+  claim if fails Problem(problem) { ends_clash(start, end, problem) }
 
   // It takes in the stamps from one end to the other, but never both plain ones and varieties.
   claim if succeeds {
@@ -232,6 +244,7 @@ fn range(start: Stamp, end: Stamp) -> Entry {
 
 fn read_stamp(text: [u8]) -> Stamp {
   claim if succeeds { spells_stamp(text, result) }
+  claim if fails Problem(problem) { is_misspelled(text, problem) }
   claim every stamp: Stamp {
     if spells_stamp(text, stamp) { succeeds and result == stamp }
   }

@@ -1,6 +1,7 @@
 // The whole job, from the text that a collector typed to its standard form.
-import ./notation { ask_for_same_stamps, is_want_list }
-import ./reading { read_list }
+import ./mistakes { reports_first_mistake }
+import ./notation { ask_for_same_stamps, is_want_list, plain_text }
+import ./reading { Rejection, read_list }
 import ./runs { same_stamps_same_entries, standardize }
 import ./spelling { list_text_size }
 import ./stamps { is_standard, same_stamps }
@@ -18,6 +19,9 @@ pub fn normalize(text: Str) -> Text {
   // It accepts just what the notation allows, and no stamp is added or lost.
   claim succeeds == is_want_list(text)
   claim if succeeds { is_want_list(result) and ask_for_same_stamps(result, text) }
+
+  // Any other text is rejected at its first bad entry, for a reason that's true.
+  claim if fails Rejection(rejection) { reports_first_mistake(plain_text(text), rejection) }
 
   write_list(standardize(read_list(text)))
 }
