@@ -36,6 +36,20 @@ fn report_error(exit_code: u8, message: Str) -> u8 {
 }
 
 fn main() -> u8 {
+  // All of the input is normalized, once.
+  claim want_list.normalize.calls.size <= 1
+  claim after io.Reader.read_all(_, _) returned _ { want_list.normalize called }
+  claim before want_list.normalize(text) {
+    any io.Reader.read_all(_, _) returned bytes { text.bytes == bytes.utf8_lossy() }
+  }
+
+  // It prints exactly the standard form, or else exits with 3. A rejected list prints nothing.
+  claim every want_list.normalize(_) returned list {
+    (result == 0 and io.printed() == list.bytes) or result == 3
+  }
+
+  claim if want_list.normalize failed _ { result == 1 and io.printed() == "".bytes }
+
   options = cli.read<Options>("wantlist") catch e { return cli.report(e) }
   input = read_input(options.file) catch e { return report_error(2, "{e}") }
   output = want_list.normalize(input) catch rejection {

@@ -9,6 +9,8 @@ import ./writing { write_list }
 
 // Returns one line, with its line break.
 pub fn normalize(text: Str) -> Text {
+  claim never panics
+  claim terminates
   claim succeeds == (read_list(text) succeeds)
   claim if succeeds { same_stamps(read_list(result), read_list(text)) }
   claim if succeeds { is_standard(read_list(result)) }
