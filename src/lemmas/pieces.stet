@@ -22,13 +22,13 @@ proof fn piece_is_read(text: [u8], start: Int, end: Int, entries: [Entry], entry
   claim are_entries_before(text, next, entries + [entry])
 
   if end < text.size { separators_are_gaps(text, end) }
+
+  // The reader passes over no other piece.
   prove every from in start..next {
     every to in from..=text.size {
       if is_piece(text, from, to) { from == start and to == end }
     }
   }
-
-  prove has_entry_before(text, next, entry)
 }
 
 // The separators that follow a gap are gaps.
@@ -37,10 +37,7 @@ proof fn separators_are_gaps(text: [u8], gap: Int) {
   decreases text.size - gap
   claim every at in gap..text.skip(gap + 1, separators) { is_gap(text, at) }
 
-  if gap + 1 < text.size and separators.has(text[gap + 1]) {
-    prove is_gap(text, gap + 1)
-    separators_are_gaps(text, gap + 1)
-  }
+  if gap + 1 < text.size and separators.has(text[gap + 1]) { separators_are_gaps(text, gap + 1) }
 }
 
 // The blanks after a word are all gaps, or else all inside a range.
@@ -49,8 +46,5 @@ proof fn blanks_after_word(text: [u8], end: Int) {
 
   spec next = text.skip(end, blanks)
   spec is_in_range = not is_stop(text, next) and (text[end - 1] == '-' or text[next] == '-')
-  claim every at in end..next { is_gap(text, at) == not is_in_range } by {
-    prove text[..at].skip_back(blanks) == end
-    prove text.skip(at, blanks) == next
-  }
+  claim every at in end..next { is_gap(text, at) == not is_in_range }
 }

@@ -15,13 +15,7 @@ proof fn entry_text_spells(entry: Entry) {
   cut_join(start, '-', end_text(entry))
 }
 
-proof fn trim_keeps_dash(text: [u8]) {
-  claim text.trim_chars(blanks).has('-') == text.has('-')
-
-  if text.find('-') is some(at) {
-    prove text.trim_chars(blanks)[at - text.trim_end_chars(blanks).skip(0, blanks)] == '-'
-  }
-}
+proof fn trim_keeps_dash(text: [u8]) { claim text.trim_chars(blanks).has('-') == text.has('-') }
 
 // What's left of a written list once its first `count` entries, and their separators, are read.
 spec fn text_after(list: [Entry], count: Int) -> [u8] {
