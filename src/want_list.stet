@@ -3,7 +3,7 @@ import ./mistakes { reports_first_mistake }
 import ./notation { ask_for_same_stamps, is_want_list, plain_text }
 import ./reading { Rejection, read_list }
 import ./runs { same_stamps_same_entries, standardize }
-import ./spelling { list_text_size }
+import ./spelling { list_text, list_text_size }
 import ./stamps { is_standard, same_stamps }
 import ./writing { write_list }
 
@@ -14,6 +14,7 @@ pub fn normalize(text: Str) -> Text {
   claim succeeds == (read_list(text) succeeds)
   claim if succeeds { same_stamps(read_list(result), read_list(text)) }
   claim if succeeds { is_standard(read_list(result)) }
+  claim if succeeds { result.bytes == list_text(read_list(result)) }
   claim if succeeds { result.size <= text.size + 1 } by {
     list_text_size(standardize(read_list(text)))
   }
