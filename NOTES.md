@@ -22,6 +22,9 @@
 - Input is UTF-8, and a byte-order mark at its start is ignored. An entry that holds other bytes is
   rejected like any other bad entry.
 - In a position, lines end at LF or CR LF, and columns count characters from 1. A tab is one column.
+  A CR alone separates entries, but doesn't start a new line.
+- An entry with several problems is told of one. Its dashes are checked first, then each end from
+  left to right, and then whether the ends clash. A range that's ambiguous is never called backward.
 - A message quotes up to 60 bytes of the bad entry, with any en dash shown as a hyphen.
 - A range of one stamp, such as `5-5`, is accepted as that stamp.
 - A list can't have comments or headings, since the output would lose them.

@@ -63,20 +63,36 @@ These rules also choose between forms that are equally short. A range wins over 
 
 ## What's proved and what's tested
 
+The claims have their own definition of "What you can write", in src/notation.stet, and of what a
+rejection has to say, in src/mistakes.stet. The proofs take those, and the meaning of an entry in
+src/stamps.stet, to say what this page does.
+
+Proved, for every text:
+- It's accepted exactly when it's a list in the notation above, however it's spaced or spelled.
+- Otherwise the rejection has the first bad entry, its line and column, and a reason that's true of
+  it. The position is in the text with its byte-order mark dropped and its en dashes made hyphens.
+- Normalizing it always ends, and never crashes, given enough memory.
+
 Proved, for every list that's accepted:
-- The output can be read back, and names exactly the stamps that were read from the input.
-- Its entries are sorted, and no two of them overlap or could be joined.
-- Two lists that are read as the same stamps come out identical, and a second run changes nothing.
-- No accepted list of the same stamps is shorter, apart from the final line break.
+- The output is a list too, and names exactly the stamps that the input does.
+- A range names the plain numbers between its ends, or the varieties between them, and never both.
+- The output is in the standard spelling. Its entries are sorted, and no two of them overlap or
+  could be joined.
+- Two lists that name the same stamps come out identical, and a second run changes nothing.
+- No list of the same stamps is shorter, apart from the final line break.
 
-Proved about reading:
-- A stamp is read as it was typed, with its prefix in capitals.
-- Given its two ends, a range is rejected exactly when it's backward, or mixes prefixes, plain
-  numbers with varieties, or varieties of different numbers. Otherwise it names the plain numbers
-  between its ends, or the varieties between them, and never both.
-- Reading always ends, and never crashes, given enough memory.
+Proved of the command, once it has read its input: it normalizes all of it. If that's rejected, it
+prints no list and exits with 1. Otherwise it prints exactly the standard form and exits with 0, or
+else exits with 3. This doesn't cover a run that's ended from outside, as by a closed pipe.
 
-Only tested: splitting a messy list into entries and a range into its ends, filling in what the end
-of a range leaves out, the positions and words of the messages, and files and exit codes. The tests
-compare whole lists with a model that lists every stamp, try every text of up to six characters from
-a small alphabet, and run a list of two million entries.
+Only tested:
+- Which reason is given for an entry that has several problems.
+- That a position is the same in the text as it was typed.
+- Turning a rejection into its message on standard error.
+- Arguments, reading the right file, exit codes 2 and 141, and that 3 is for lost output alone.
+
+The tests compare whole lists with a model that lists every stamp. They compare the entries that are
+read, or the whole rejection, with a second, plain reader: on every short text from two small
+alphabets, on 19,600 pairs of range ends, and with each ASCII character put anywhere in a sample
+list. Scripts run the built command on a list of two million entries, and with output that can't be
+written.
