@@ -81,15 +81,16 @@ Proved, for every list that's accepted:
 - Two lists that name the same stamps come out identical, and a second run changes nothing.
 - No list of the same stamps is shorter, apart from the final line break.
 
-Proved of the command, once it has read its input: it normalizes all of it. If that's rejected, it
-prints no list and exits with 1. Otherwise it prints exactly the standard form and exits with 0, or
-else exits with 3. This doesn't cover a run that's ended from outside, as by a closed pipe.
+Proved of the command, once its arguments are accepted, unless it's ended early, as by a closed pipe:
+- If it can't read its input, it prints no list and exits with 2. Otherwise it normalizes all of it.
+- If that's rejected, it prints no list and exits with 1.
+- If it's accepted, it prints exactly the standard form and exits with 0, or else exits with 3.
 
 Only tested:
 - Which reason is given for an entry that has several problems.
 - That a position is the same in the text as it was typed.
 - Turning a rejection into its message on standard error.
-- Arguments, reading the right file, exit codes 2 and 141, and that 3 is for lost output alone.
+- Arguments, reading the right file, exit code 141, and that 3 is for lost output alone.
 
 The tests compare whole lists with a model that lists every stamp. They compare the entries that are
 read, or the whole rejection, with a second, plain reader: on every short text from two small

@@ -21,6 +21,8 @@ Options is cli.Cli { file as "FILE" }
 
 // Bytes that aren't UTF-8 become U+FFFD, which no entry can hold, so they're rejected by position.
 fn read_input(file: cli.FileOrDash?) -> Text {
+  claim if succeeds { io.Reader.read_all returned _ }
+
   io.reader_or_stdin(file?.path()).read_all().utf8_lossy()
 }
 
@@ -36,6 +38,10 @@ fn report_error(exit_code: u8, message: Str) -> u8 {
 }
 
 fn main() -> u8 {
+  // With good arguments, it reads the input, or else exits with 2.
+  claim after cli.read<Options>(_, _, _, _, _) returned _ { read_input called }
+  claim if read_input failed _ { result == 2 and io.printed() == "".bytes }
+
   // All of the input is normalized, once.
   claim want_list.normalize.calls.size <= 1
   claim after io.Reader.read_all(_, _) returned _ { want_list.normalize called }

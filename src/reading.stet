@@ -3,12 +3,12 @@ part lemmas/pieces, lemmas/reading
 
 import scan
 import ./mistakes {
-  column_after, line_after, ends_clash, has_problem, is_misspelled, is_misspelled_end,
-  reports_first_mistake, reports_mistake_at,
+  column_after, ends_clash, has_problem, is_misspelled, is_misspelled_end, line_after,
+  reports_first_mistake,
 }
 import ./notation {
-  asks_for, has_entry, has_entry_before, has_only_entries_before, is_entry, is_gap, is_piece,
-  is_stop, is_want_list, plain_text, spells_end, spells_entry, spells_stamp,
+  asks_for, has_entry_before, has_only_entries_before, is_gap, is_piece, is_stop, is_want_list,
+  plain_text, spells_end, spells_entry, spells_stamp,
 }
 import ./spelling { end_text, entry_text, list_text, stamp_text, written_size }
 import ./stamps { Entry, Number, Prefix, Stamp, Suffix, wants }
