@@ -21,9 +21,10 @@ proof fn piece_is_read(text: [u8], start: Int, end: Int, entries: [Entry], entry
   claim has_only_entries_before(text, next)
   claim are_entries_before(text, next, entries + [entry])
 
+  // The reader skips only gaps after this piece.
   if end < text.size { separators_are_gaps(text, end) }
 
-  // The reader passes over no other piece.
+  // So it passes over no other piece.
   prove every from in start..next {
     every to in from..=text.size {
       if is_piece(text, from, to) { from == start and to == end }
