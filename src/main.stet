@@ -39,6 +39,7 @@ fn report_error(exit_code: u8, message: Str) -> u8 {
 
 fn main() -> u8 {
   // With good arguments, it reads the input, or else exits with 2.
+  claim cli.read<Options>(_, _, _, _, _) called
   claim after cli.read<Options>(_, _, _, _, _) returned _ { read_input called }
   claim if read_input failed _ { result == 2 and io.printed() == "".bytes }
 
