@@ -76,6 +76,15 @@ test "a rejection has the line and column of the first bad entry" {
   }
 }
 
+test "a position is the same whichever line breaks the list was saved with" {
+  line_break = each("\n", "\r\n", "\r")
+  expect read_list(["1, 2", "", "3, 9-8", ""].join(line_break)) fails Rejection {
+    line: 3,
+    column: 4,
+    ..,
+  }
+}
+
 test "columns count characters, and not a byte-order mark" {
   expect read_list("\u{feff}1–2 4–3") fails Rejection { line: 1, column: 5, .. }
 }
