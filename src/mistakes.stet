@@ -1,6 +1,8 @@
 // What a rejection has to say, for the claims: where the first bad entry is, and something that's
 // really wrong with it.
-import ./notation { has_only_entries_before, is_entry, is_piece, left_end, right_end, spells_range }
+import ./notation {
+  has_only_entries_before, is_entry, is_line_break, is_piece, left_end, right_end, spells_range,
+}
 import ./reading { Problem, Rejection }
 import ./stamps { Stamp }
 
@@ -23,10 +25,16 @@ pub spec fn reports_mistake_at(text: [u8], start: Int, rejection: Rejection) -> 
     and has_problem(rejection.entry, rejection.problem)
 }
 
-pub spec fn line_after(text: [u8]) -> Int { text.count(c => c == '\n') + 1 }
+// Each line break starts a new line, and CR LF is just one.
+pub spec fn line_after(text: [u8]) -> Int {
+  last = text.last() else return 1
+  earlier = text[..text.size - 1]
+  is_new_break = is_line_break(last) and not (last == '\n' and earlier.last() == '\r')
+  line_after(earlier) + if is_new_break { 1 } else { 0 }
+}
 
 pub spec fn column_after(text: [u8]) -> Int {
-  line_start = if text.find_last('\n') is some(at) { at + 1 } else { 0 }
+  line_start = if text.find_last_where(c => is_line_break(c)) is some(at) { at + 1 } else { 0 }
   text[line_start..].char_count() + 1
 }
 

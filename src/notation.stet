@@ -64,8 +64,11 @@ pub spec fn is_gap(text: [u8], at: Int) -> Bool {
 
 // No entry goes past a comma, a semicolon, a line break or an end of the text.
 pub spec fn is_stop(text: [u8], at: Int) -> Bool {
-  at < 0 or at >= text.size or text[at] is ',' | ';' | '\r' | '\n'
+  at < 0 or at >= text.size or text[at] is ',' | ';' or is_line_break(text[at])
 }
+
+// Whatever ends a line for an entry also ends one for a position.
+pub spec fn is_line_break(c: u8) -> Bool { c is '\r' | '\n' }
 
 pub spec fn is_entry(text: [u8]) -> Bool {
   any entry: Entry { spells_entry(text, entry) }

@@ -26,9 +26,10 @@ pub fn read_slowly(text: Str) -> List<Entry> {
   entries
 }
 
+// Every kind of line break becomes one LF.
 fn place_chars(text: Str) -> List<Placed> {
   var chars = List<Placed>(), line = 1, column = 1
-  for at, char in text.char_list() {
+  for at, char in text.replace("\r\n", "\n").replace("\r", "\n").char_list() {
     if at == 0 and char == '\u{feff}' { continue }
     chars.push(Placed { char: if char == '–' { '-' } else { char }, line, column })
     (line, column) = if char == '\n' { (line + 1, 1) } else { (line, column + 1) }
@@ -40,7 +41,7 @@ fn place_chars(text: Str) -> List<Placed> {
 // Splits at the punctuation and then into words, and joins the words that have a dash between them.
 fn split_into_pieces(chars: [Placed]) -> List<List<Placed>> {
   var pieces = List<List<Placed>>()
-  for field in chars.split_where(placed => placed.char is ',' | ';' | '\r' | '\n') {
+  for field in chars.split_where(placed => placed.char is ',' | ';' | '\n') {
     var piece = List<Placed>(), gap = List<Placed>()
     for placed in field {
       if is_blank(placed.char) {
