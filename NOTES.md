@@ -21,8 +21,8 @@
 ## Other rules that a user would notice
 - Input is UTF-8, and a byte-order mark at its start is ignored. An entry that holds other bytes is
   rejected like any other bad entry.
-- In a position, lines end at LF or CR LF, and columns count characters from 1. A tab is one column.
-  A CR alone separates entries, but doesn't start a new line.
+- A line break is LF, CR LF or a CR alone, both between entries and in a position. Columns count
+  characters from 1, and a tab is one column.
 - An entry with several problems is told of one. Its dashes are checked first, then each end from
   left to right, and then whether the ends clash. A range that's ambiguous is never called backward.
 - A message quotes up to 60 bytes of the bad entry, with any en dash shown as a hyphen.

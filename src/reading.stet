@@ -1,7 +1,6 @@
 // Reads a want list as a collector may have typed it. README.md defines the notation.
 part lemmas/pieces, lemmas/reading
 
-import scan
 import ./mistakes {
   column_after, ends_clash, has_problem, is_misspelled, is_misspelled_end, line_after,
   reports_first_mistake,
@@ -127,8 +126,33 @@ fn reject(text: Str, start: Size, end: Size, problem: Problem) -> Rejection {
   claim result.line == line_after(text.bytes[..start])
   claim result.column == column_after(text.bytes[..start])
 
-  position = scan.position(text, start)
-  Rejection { line: position.line, column: position.column, entry: text[start..end], problem }
+  before = text[..start]
+  line_start = if before.bytes.find_last_where(c => c is '\r' | '\n') is some(at) {
+    at + 1
+  } else {
+    0
+  }
+
+  Rejection {
+    line: count_line_breaks(before) + 1,
+    column: before[line_start..].char_count() + 1,
+    entry: text[start..end],
+    problem,
+  }
+}
+
+// A line ends at LF, CR LF or a CR alone.
+fn count_line_breaks(text: [u8]) -> Int {
+  claim result + 1 == line_after(text)
+
+  var count = 0
+  for at, c in text {
+    invariant count + 1 == line_after(text[..at])
+
+    if c == '\r' or (c == '\n' and (at == 0 or text[at - 1] != '\r')) { count += 1 }
+  }
+
+  count
 }
 
 // An entry ends at the next separator, except that blanks beside a dash are part of a range. A line
