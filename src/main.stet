@@ -23,6 +23,10 @@ Options is cli.Cli { file as "FILE" }
 fn read_input(file: cli.FileOrDash?) -> Text {
   claim if succeeds { io.Reader.read_all returned _ }
 
+  // It only fails if the input can't be opened or read, and never because of its size.
+  claim if fails { io.reader_or_stdin failed _ or io.Reader.read_all failed _ }
+  claim before io.Reader.read_all(_, max_bytes) { max_bytes == system.no_limit }
+
   io.reader_or_stdin(file?.path()).read_all().utf8_lossy()
 }
 
@@ -42,6 +46,15 @@ fn main() -> u8 {
   claim cli.read<Options>(_, _, _, _, _) called
   claim after cli.read<Options>(_, _, _, _, _) returned _ { read_input called }
   claim if read_input failed _ { result == 2 and io.printed() == "".bytes }
+
+  // It opens only the input that the arguments name, and takes nothing from it in another way.
+  claim before io.reader_or_stdin(path) {
+    any cli.read<Options>(_, _, _, _, _) returned options { path == options.file?.path() }
+  }
+
+  claim io.reader_or_stdin.calls.size <= 1
+  claim never uses files except [io.reader_or_stdin, io.Reader.read_all]
+  claim never uses Stdin except [io.reader_or_stdin, io.Reader.read_all]
 
   // All of the input is normalized, once.
   claim want_list.normalize.calls.size <= 1
