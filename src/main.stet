@@ -63,12 +63,18 @@ fn main() -> u8 {
     any io.Reader.read_all(_, _) returned bytes { text.bytes == bytes.utf8_lossy() }
   }
 
-  // It prints exactly the standard form, or else exits with 3. A rejected list prints nothing.
+  // It prints exactly the standard form, or else exits with 3 because the printing failed.
   claim every want_list.normalize(_) returned list {
     (result == 0 and io.printed() == list.bytes) or result == 3
   }
 
+  claim if result == 3 { io.with_stdout failed _ }
+
+  // A rejected list prints nothing, and its rejection is the one that's reported.
   claim if want_list.normalize failed _ { result == 1 and io.printed() == "".bytes }
+  claim after want_list.normalize(_) failed rejection {
+    report_error(1, describe(rejection)) called
+  }
 
   options = cli.read<Options>("wantlist") catch e { return cli.report(e) }
   input = read_input(options.file) catch e { return report_error(2, "{e}") }
