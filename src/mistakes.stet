@@ -57,13 +57,17 @@ pub spec fn has_problem(text: [u8], problem: Problem) -> Bool {
   }
 }
 
+// A range that's ambiguous is never called backward, since swapping its ends wouldn't mend it.
 pub spec fn ends_clash(start: Stamp, end: Stamp, problem: Problem) -> Bool {
+  prefixes_differ = start.prefix != end.prefix
+  kinds_differ = (start.suffix is none) != (end.suffix is none)
+  varieties_differ =
+    start.suffix is not none and end.suffix is not none and start.number != end.number
   match problem {
-    :backward => end.is_before(start)
-    :mixed_prefixes => start.prefix != end.prefix
-    :mixed_kinds => (start.suffix is none) != (end.suffix is none)
-    :mixed_varieties =>
-      start.suffix is not none and end.suffix is not none and start.number != end.number
+    :backward => end.is_before(start) and not (prefixes_differ or kinds_differ or varieties_differ)
+    :mixed_prefixes => prefixes_differ
+    :mixed_kinds => kinds_differ
+    :mixed_varieties => varieties_differ
     else => false
   }
 }
