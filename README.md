@@ -63,14 +63,15 @@ These rules also choose between forms that are equally short. A range wins over 
 
 ## What's proved and what's tested
 
-The claims have their own definition of "What you can write", in src/notation.stet, and of what a
-rejection has to say, in src/mistakes.stet. The proofs take those, and the meaning of an entry in
-src/stamps.stet, to say what this page does.
+The claims have their own definitions of "What you can write" (src/notation.stet), of the standard
+spelling (src/spelling.stet), of what an entry means (src/stamps.stet) and of what a rejection has to
+say (src/mistakes.stet). The proofs take those to say what this page does.
 
 Proved, for every text:
 - It's accepted exactly when it's a list in the notation above, however it's spaced or spelled.
 - Otherwise the rejection has the first bad entry, its line and column, and a reason that's true of
   it. The position is in the text with its byte-order mark dropped and its en dashes made hyphens.
+- A range with ambiguous ends is never called backward.
 - Normalizing it always ends, and never crashes, given enough memory.
 
 Proved, for every list that's accepted:
@@ -82,15 +83,17 @@ Proved, for every list that's accepted:
 - No list of the same stamps is shorter, apart from the final line break.
 
 Proved of the command, once its arguments are accepted, unless it's ended early, as by a closed pipe:
+- It reads the file that you name, or else standard input, and nothing else.
 - If it can't read its input, it prints no list and exits with 2. Otherwise it normalizes all of it.
-- If that's rejected, it prints no list and exits with 1.
-- If it's accepted, it prints exactly the standard form and exits with 0, or else exits with 3.
+- If that's rejected, it prints no list, reports that rejection and exits with 1.
+- If it's accepted, it prints exactly the standard form and exits with 0, or else the printing
+  fails and it exits with 3.
 
 Only tested:
-- Which reason is given for an entry that has several problems.
+- Which of the true reasons is given for an entry that has several problems.
 - That a position is the same in the text as it was typed.
 - Turning a rejection into its message on standard error.
-- Arguments, reading the right file, exit code 141, and that 3 is for lost output alone.
+- Which arguments are accepted, and exit code 141.
 
 The tests compare whole lists with a model that lists every stamp. They compare the entries that are
 read, or the whole rejection, with a second, plain reader: on every short text from two small
