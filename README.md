@@ -4,7 +4,8 @@ Rewrites a stamp collector's want list in its shortest standard form, without ad
 stamp or a variety.
 
 Build it with `stet release -o out/wantlist`. It reads the file that you name, or else standard
-input, and prints one line. It never changes the file.
+input, and prints one line. It never changes the file. To save the result, use another name: after
+`wantlist wants.txt > wants.txt`, the shell has emptied your list before it can be read.
 
     $ echo 'C3, c1; C2  14 12 - 13, 13a, 12b, 12a, 12c, 7, 7' | out/wantlist
     7,12-14,12a-c,13a,C1-3
@@ -35,7 +36,7 @@ The dash is a hyphen or an en dash. It may have spaces or tabs beside it, but no
 
 A **list** is stamps and ranges, in any order and with any repeats, separated by commas, semicolons,
 spaces, tabs or line breaks. Each entry stands alone, so `C1, 2` is C1 and plain 2. A comma always
-separates, so `1,234` is two stamps.
+separates, so `1,234` is two stamps, and `1-1,200` is just 1 and 200.
 
 Anything else is **rejected**. You get the line and column where the first bad entry starts, and no
 list. These are the ranges that are rejected:

@@ -1,7 +1,7 @@
 // wantlist [FILE]
 //
 // Exits with 1 if the list is rejected, with 2 for a wrong argument or input that can't be read,
-// and with 3 if output was lost.
+// and with 3 if the list couldn't be written.
 import cli
 import io
 import system
