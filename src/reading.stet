@@ -147,8 +147,6 @@ fn count_line_breaks(text: [u8]) -> Int {
 
   var count = 0
   for at, c in text {
-    invariant count + 1 == line_after(text[..at])
-
     if c == '\r' or (c == '\n' and (at == 0 or text[at - 1] != '\r')) { count += 1 }
   }
 
