@@ -28,6 +28,12 @@ test "wanting 12a and 13 never makes a range" with scenarios {
   })
 }
 
+test "a comma always separates, and each entry stands alone" with scenarios {
+  with_tool(() => {
+    expect run_command("", input: "1-1,200 C1, 2\n") == CommandResult { stdout: "1-2,200,C1\n" }
+  })
+}
+
 test "an empty list is an empty line" with scenarios {
   with_tool(() => {
     expect run_command("", input: "") == CommandResult { stdout: "\n" }

@@ -52,3 +52,4 @@ done
 
 expect_exit 0 "$PROGRAM" --help
 expect_text out usage
+expect_exit 101 sh -c '"$PROGRAM" --help 1< /dev/null'
