@@ -49,6 +49,16 @@ test "a bad range is reported with its position, and no list is printed" with sc
   })
 }
 
+test "a no-break space counts as a space, and is shown as one" with scenarios {
+  with_tool(() => {
+    expect run_command("", input: "12\u{a0}-\u{a0}14") == CommandResult { stdout: "12-14\n" }
+    expect run_command("", input: "12,\u{a0}13,\u{a0}14\u{a0}C1\u{a0}-\u{a0}3\n")
+      == CommandResult { stdout: "12-14,C1-3\n" }
+    expect run_command("", input: "1\u{a0}2\u{a0}9\u{a0}-\u{a0}8\n")
+      == rejected(`line 1, column 5: "9 - 8": backward range: it ends before it starts`)
+  })
+}
+
 // An entry that has the problem, and what its writer is told. A new problem needs a row here.
 table sample(problem: Problem) -> (Str, Str) {
   :not_a_stamp     => ("#12", "expected a stamp such as 12 or C12a, or a range such as C12-15 or 12a-c")
