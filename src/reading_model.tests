@@ -31,11 +31,17 @@ fn place_chars(text: Str) -> List<Placed> {
   var chars = List<Placed>(), line = 1, column = 1
   for at, char in text.replace("\r\n", "\n").replace("\r", "\n").char_list() {
     if at == 0 and char == '\u{feff}' { continue }
-    chars.push(Placed { char: if char == '–' { '-' } else { char }, line, column })
+    chars.push(Placed { char: plain_char(char), line, column })
     (line, column) = if char == '\n' { (line + 1, 1) } else { (line, column + 1) }
   }
 
   chars
+}
+
+table plain_char(char: Char) -> Char {
+  '–'      => '-'
+  '\u{a0}' => ' '
+  else     => char
 }
 
 // Splits at the punctuation and then into words, and joins the words that have a dash between them.

@@ -41,6 +41,18 @@ pub proof fn second_run_changes_nothing(text: Str) {
   }
 }
 
+// No-break spaces change nothing in the answer, whether that's a list or a rejection.
+pub proof fn no_break_spaces_are_spaces(text: Str, spaced: Str) {
+  require spaced.bytes == text.bytes.replace("\u{a0}", " ")
+  claim if normalize(spaced) succeeds {
+    normalize(text) succeeds and normalize(text) == normalize(spaced)
+  }
+
+  claim if normalize(spaced) fails Rejection(expected) {
+    normalize(text) fails Rejection(rejection) and rejection == expected
+  }
+}
+
 // The 1 is the line break at the end, which `other` may leave out.
 pub proof fn no_list_is_shorter(text: Str, other: Str) {
   require read_list(text) succeeds, read_list(other) succeeds, ask_for_same_stamps(text, other)

@@ -28,12 +28,14 @@ table Dash | text: Str {
   hyphen   | "-"
   spaced   | " - "
   en_dash  | "–"
+  no_break | "\u{a0}-\u{a0}"
 }
 
 table Separator | text: Str {
   comma         | ", "
   semicolon     | ";"
   space         | " "
+  no_break      | "\u{a0}"
   line_break    | "\r\n"
 }
 
@@ -140,7 +142,7 @@ test "every short text is read or rejected as the plain reader says" {
 }
 
 test "every short text of rarer characters is read or rejected as the plain reader says" {
-  check_texts_from("", "09z–;\t\r\n\u{c}\u{feff}é", 4)
+  check_texts_from("", "09z–;\t\r\n\u{c}\u{a0}\u{feff}é", 4)
 }
 
 // This has every part of the notation.
