@@ -13,6 +13,8 @@
 4. Running the command on its own output changes nothing.
 5. The output is sorted by prefix, number and suffix, and no way to write the list is shorter.
 6. A backward or ambiguous range is never guessed at. I'm told where it is, and get no list.
+7. A list with no-break spaces gets the same answer as that list with plain spaces, a rejection's
+   position included.
 
 ## Other rules that a user would notice
 - Input is UTF-8, and a byte-order mark at its start is ignored. An entry that holds other bytes is
@@ -21,7 +23,8 @@
   characters from 1, and a tab is one column.
 - An entry with several problems is told of one. Its dashes are checked first, then each end from
   left to right, and then whether the ends clash. A range that's ambiguous is never called backward.
-- A message quotes up to 60 bytes of the bad entry, with any en dash shown as a hyphen.
+- A message quotes up to 60 bytes of the bad entry, with any en dash shown as a hyphen and any
+  no-break space as a space.
 - Catalog numbers have no thousands separator, so a comma inside a number isn't caught.
 - 12A is not 12a, and is never read as 12a. It's rejected.
 - There is no option to rewrite a file in place, and README.md has to warn against `> FILE`.

@@ -21,10 +21,11 @@ pub spec fn ask_for_same_stamps(a: [u8], b: [u8]) -> Bool {
   every stamp: Stamp { asks_for(a, stamp) == asks_for(b, stamp) }
 }
 
-// The text with no byte-order mark, and with hyphens for its en dashes. All that follows is about
-// such a text.
+// The text with spaces for its no-break spaces, no byte-order mark, and hyphens for its en dashes.
+// All that follows is about such a text.
 pub spec fn plain_text(typed: [u8]) -> [u8] {
-  (typed.strip_prefix("\u{feff}") else typed).replace("–", "-")
+  spaced = typed.replace("\u{a0}", " ")
+  (spaced.strip_prefix("\u{feff}") else spaced).replace("–", "-")
 }
 
 pub spec fn has_only_entries_before(text: [u8], limit: Int) -> Bool {

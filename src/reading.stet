@@ -59,12 +59,13 @@ pub fn read_list(text: Str) -> List<Entry> {
   read_entries(clean(text))
 }
 
-// Editors add byte-order marks, and word processors turn hyphens into en dashes.
+// Web pages have no-break spaces, editors add byte-order marks, and word processors turn hyphens
+// into en dashes.
 fn clean(text: Str) -> Text {
   claim result.bytes == plain_text(text)
   claim if (every c in text.bytes { c < 128 }) { result == text }
 
-  text.trim_prefix("\u{feff}").replace("–", "-")
+  text.replace("\u{a0}", " ").trim_prefix("\u{feff}").replace("–", "-")
 }
 
 fn read_entries(text: Str) -> List<Entry> {

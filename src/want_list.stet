@@ -1,4 +1,5 @@
 // The whole job, from the text that a collector typed to its standard form.
+import ./lemmas/replacing { spaces_are_replaced_once }
 import ./mistakes { reports_first_mistake }
 import ./notation { ask_for_same_stamps, is_want_list, plain_text }
 import ./reading { Rejection, read_list }
@@ -51,6 +52,8 @@ pub proof fn no_break_spaces_are_spaces(text: Str, spaced: Str) {
   claim if normalize(spaced) fails Rejection(expected) {
     normalize(text) fails Rejection(rejection) and rejection == expected
   }
+
+  spaces_are_replaced_once(text)
 }
 
 // The 1 is the line break at the end, which `other` may leave out.
