@@ -59,6 +59,16 @@ test "a no-break space counts as a space, and is shown as one" with scenarios {
   })
 }
 
+test "joined files may each begin with a byte-order mark, which takes no column" with scenarios {
+  with_tool(() => {
+    expect run_command("", input: "\u{feff}1-3\n\u{feff}4\n") == CommandResult { stdout: "1-4\n" }
+    write_file("joined.txt", "\u{feff}1-3\r\n\u{feff}4, 12a\r\n")
+    expect run_command("joined.txt") == CommandResult { stdout: "1-4,12a\n" }
+    expect run_command("", input: "1\n\u{feff}7 9-8\n")
+      == rejected(`line 2, column 3: "9-8": backward range: it ends before it starts`)
+  })
+}
+
 // An entry that has the problem, and what its writer is told. A new problem needs a row here.
 table sample(problem: Problem) -> (Str, Str) {
   :not_a_stamp     => ("#12", "expected a stamp such as 12 or C12a, or a range such as C12-15 or 12a-c")
