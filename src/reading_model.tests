@@ -29,8 +29,9 @@ pub fn read_slowly(text: Str) -> List<Entry> {
 // Every kind of line break becomes one LF.
 fn place_chars(text: Str) -> List<Placed> {
   var chars = List<Placed>(), line = 1, column = 1
-  for at, char in text.replace("\r\n", "\n").replace("\r", "\n").char_list() {
-    if at == 0 and char == '\u{feff}' { continue }
+  typed = text.replace("\r\n", "\n").replace("\r", "\n").char_list()
+  for at, char in typed {
+    if char == '\u{feff}' and (at == 0 or typed[at - 1] == '\n') { continue }
     chars.push(Placed { char: plain_char(char), line, column })
     (line, column) = if char == '\n' { (line + 1, 1) } else { (line, column + 1) }
   }

@@ -1,11 +1,11 @@
 // The whole job, from the text that a collector typed to its standard form.
 import ./lemmas/replacing { spaces_are_replaced_once }
 import ./mistakes { reports_first_mistake }
-import ./notation { ask_for_same_stamps, is_want_list, plain_text }
+import ./notation { ask_for_same_stamps, asks_for, is_line_break, is_want_list, plain_text }
 import ./reading { Rejection, read_list }
 import ./runs { same_stamps_same_entries, standardize }
 import ./spelling { list_text, list_text_size }
-import ./stamps { is_standard, same_stamps }
+import ./stamps { Stamp, is_standard, same_stamps }
 import ./writing { write_list }
 
 // Returns one line, with its line break.
@@ -54,6 +54,16 @@ pub proof fn no_break_spaces_are_spaces(text: Str, spaced: Str) {
   }
 
   spaces_are_replaced_once(text)
+}
+
+// This covers any number of lists, joined one at a time.
+pub proof fn joined_lists_add_up(a: Str, b: Str, joined: Str) {
+  require a.bytes.last() is some(last) and is_line_break(last), joined.bytes == a.bytes + b.bytes
+  require normalize(a) succeeds, normalize(b) succeeds
+  claim normalize(joined) succeeds
+  claim every stamp: Stamp {
+    asks_for(normalize(joined), stamp) == (asks_for(a, stamp) or asks_for(b, stamp))
+  }
 }
 
 // The 1 is the line break at the end, which `other` may leave out.

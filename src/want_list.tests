@@ -104,6 +104,25 @@ test "a messy list comes out as the model says, and stays that way" (list: List<
   expect normalize(expected) == expected
 }
 
+table LineBreak | text: Str {
+  lf            | "\n"
+  cr_lf         | "\r\n"
+  cr            | "\r"
+}
+
+// A list as an editor saved it.
+data Saved { has_mark: Bool, list: List<Typed>, line_break: LineBreak }
+
+fn Saved.text(self) -> Text {
+  mark = if @has_mark { "\u{feff}" } else { "" }
+  "{mark}{type_out(@list)}{@line_break.text}"
+}
+
+test "joined files name the stamps that they name between them" (files: List<Saved>) {
+  stamps = files.flat_map(file => file.list.flat_map(typed => typed.stamps()))
+  expect normalize(files.map(file => file.text()).join("")) == model(Set.of(stamps))
+}
+
 test "of two forms that are equally short, the range wins" { expect normalize("1,2") == "1-2\n" }
 
 test "numbers sort by value, and prefixes by the alphabet" {
@@ -143,6 +162,10 @@ test "every short text is read or rejected as the plain reader says" {
 
 test "every short text of rarer characters is read or rejected as the plain reader says" {
   check_texts_from("", "09z–;\t\r\n\u{c}\u{a0}\u{feff}é", 4)
+}
+
+test "every short mix of marks and line breaks is read or rejected as the plain reader says" {
+  check_texts_from("", "1 \r\n\u{feff}", 6)
 }
 
 // This has every part of the notation.
