@@ -15,12 +15,13 @@
 6. A backward or ambiguous range is never guessed at. I'm told where it is, and get no list.
 7. A list with no-break spaces gets the same answer as that list with plain spaces, a rejection's
    position included.
+8. If I join accepted lists that each end with a line break, the result is accepted, and names
+   exactly the stamps that they name between them.
 
 ## Other rules that a user would notice
-- Input is UTF-8, and a byte-order mark at its start is ignored. An entry that holds other bytes is
-  rejected like any other bad entry.
+- Input is UTF-8. An entry that holds other bytes is rejected like any other bad entry.
 - A line break is LF, CR LF or a CR alone, both between entries and in a position. Columns count
-  characters from 1, and a tab is one column.
+  characters from 1, and a tab is one column. CR, a byte-order mark and LF are two line breaks.
 - An entry with several problems is told of one. Its dashes are checked first, then each end from
   left to right, and then whether the ends clash. A range that's ambiguous is never called backward.
 - A message quotes up to 60 bytes of the bad entry, with any en dash shown as a hyphen and any

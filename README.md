@@ -40,6 +40,9 @@ separates, so `1,234` is two stamps, and `1-1,200` is just 1 and 200.
 
 A no-break space (U+00A0) counts as a space everywhere. No other kind of space or dash is accepted.
 
+One byte-order mark (U+FEFF) at the start of any line is ignored and takes no column, so you can
+join files that each end with a line break. A mark anywhere else is rejected.
+
 Anything else is **rejected**. You get the line and column where the first bad entry starts, and no
 list. These are the ranges that are rejected:
 
@@ -73,8 +76,8 @@ say (src/mistakes.stet). The proofs take those to say what this page does.
 Proved, for every text:
 - It's accepted exactly when it's a list in the notation above, however it's spaced or spelled.
 - Otherwise the rejection has the first bad entry, its line and column, and a reason that's true of
-  it. The position is in the text with its byte-order mark dropped, its no-break spaces made spaces
-  and its en dashes made hyphens.
+  it. The position is in the text with the byte-order marks that start its lines dropped, its
+  no-break spaces made spaces and its en dashes made hyphens.
 - With no-break spaces, it gets the same list or the same rejection as with plain spaces.
 - A range with ambiguous ends is never called backward.
 - Normalizing it always ends, and never crashes, given enough memory.

@@ -21,11 +21,19 @@ pub spec fn ask_for_same_stamps(a: [u8], b: [u8]) -> Bool {
   every stamp: Stamp { asks_for(a, stamp) == asks_for(b, stamp) }
 }
 
-// The text with spaces for its no-break spaces, no byte-order mark, and hyphens for its en dashes.
-// All that follows is about such a text.
+// The text with spaces for its no-break spaces, no byte-order mark to start a line, and hyphens for
+// its en dashes. All that follows is about such a text.
 pub spec fn plain_text(typed: [u8]) -> [u8] {
-  spaced = typed.replace("\u{a0}", " ")
-  (spaced.strip_prefix("\u{feff}") else spaced).replace("–", "-")
+  without_marks(typed.replace("\u{a0}", " ")).replace("–", "-")
+}
+
+pub spec fn without_marks(text: [u8]) -> [u8] {
+  without_later_marks(text.strip_prefix("\u{feff}") else text)
+}
+
+// A CR before a mark is a whole line break, so it's made a CR LF, which no later LF can be part of.
+pub spec fn without_later_marks(text: [u8]) -> [u8] {
+  text.replace("\n\u{feff}", "\n").replace("\r\u{feff}", "\r\n")
 }
 
 pub spec fn has_only_entries_before(text: [u8], limit: Int) -> Bool {

@@ -65,7 +65,13 @@ fn clean(text: Str) -> Text {
   claim result.bytes == plain_text(text)
   claim if (every c in text.bytes { c < 128 }) { result == text }
 
-  text.replace("\u{a0}", " ").trim_prefix("\u{feff}").replace("–", "-")
+  drop_marks(text.replace("\u{a0}", " ")).replace("–", "-")
+}
+
+// Any line may start with a byte-order mark, since files get joined. A mark after a CR becomes LF:
+// if it were just dropped, that CR and an LF after the mark would count as one line break.
+fn drop_marks(text: Str) -> Text {
+  text.trim_prefix("\u{feff}").replace("\n\u{feff}", "\n").replace("\r\u{feff}", "\r\n")
 }
 
 fn read_entries(text: Str) -> List<Entry> {

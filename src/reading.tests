@@ -88,3 +88,25 @@ test "a position is the same whichever line breaks the list was saved with" {
 test "columns count characters, and not a byte-order mark" {
   expect read_list("\u{feff}1–2 4–3") fails Rejection { line: 1, column: 5, .. }
 }
+
+test "a byte-order mark is ignored only at the start of a line, and only one" {
+  line_break = each("\n", "\r\n", "\r")
+  expect read_list("1{line_break}\u{feff}3") == [plain(1, 1), plain(3, 3)]
+  expect read_list("1{line_break}\u{feff}\u{feff}3") fails Rejection {
+    line: 2,
+    column: 1,
+    entry: "\u{feff}3",
+    ..,
+  }
+
+  expect read_list("1{line_break} \u{feff}3") fails Rejection {
+    line: 2,
+    column: 2,
+    entry: "\u{feff}3",
+    ..,
+  }
+}
+
+test "a CR and an LF with a byte-order mark between them are two line breaks" {
+  expect read_list("1\r\u{feff}\n9-8") fails Rejection { line: 3, column: 1, .. }
+}
