@@ -89,6 +89,8 @@ Proved, for every list that's accepted:
   could be joined.
 - Two lists that name the same stamps come out identical, and a second run changes nothing.
 - No list of the same stamps is shorter, apart from the final line break.
+- If it ends with a line break, then joining another accepted list to its end gives one that's
+  accepted, and that names exactly the stamps that the two name between them.
 
 Proved of the command, once its arguments are accepted, unless it's ended early, as by a closed pipe:
 - It reads the file that you name, or else standard input, and nothing else.

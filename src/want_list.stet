@@ -1,4 +1,5 @@
 // The whole job, from the text that a collector typed to its standard form.
+import ./lemmas/joining { lines_add_up }
 import ./lemmas/replacing { spaces_are_replaced_once }
 import ./mistakes { reports_first_mistake }
 import ./notation { ask_for_same_stamps, asks_for, is_line_break, is_want_list, plain_text }
@@ -64,6 +65,13 @@ pub proof fn joined_lists_add_up(a: Str, b: Str, joined: Str) {
   claim every stamp: Stamp {
     asks_for(normalize(joined), stamp) == (asks_for(a, stamp) or asks_for(b, stamp))
   }
+
+  spec lines = a.bytes[..a.size - 1]
+  spec line_break = a[a.size - 1]
+  prove a.bytes == lines + [line_break] + [] and joined.bytes == lines + [line_break] + b.bytes
+  lines_add_up(lines, line_break, [])
+  lines_add_up(lines, line_break, b)
+  prove every stamp: Stamp { not asks_for([], stamp) }
 }
 
 // The 1 is the line break at the end, which `other` may leave out.
