@@ -93,6 +93,26 @@ test "each problem has its own message" with scenarios {
   })
 }
 
+// The entry is rejected at the start of the input, and is quoted as `shown`.
+fn expect_quoted(entry: Str, shown: Str) {
+  expect run_command("", input: entry) == not_a_stamp("line 1, column 1", shown)
+}
+
+fn not_a_stamp(position: Str, shown: Str) -> CommandResult {
+  rejected("{position}: \"{shown}\": {sample(:not_a_stamp).1}")
+}
+
+test "a message shows each character outside ASCII by its code point" with scenarios {
+  with_tool(() => {
+    expect run_command("", input: "5\n12\u{200b}, 13\n")
+      == not_a_stamp("line 2, column 1", "12<U+200B>")
+    expect run_command("", input: "7, \u{421}12–14\n")
+      == not_a_stamp("line 1, column 4", "<U+0421>12-14")
+    expect_quoted("\u{feff}12\u{feff}13\n", "12<U+FEFF>13")
+    expect_quoted("1\u{85}\u{202e}\u{1f4ee}\u{10ffff}", "1<U+0085><U+202E><U+1F4EE><U+10FFFF>")
+  })
+}
+
 test "a message shows only the start of a long entry" with scenarios {
   with_tool(() => {
     quoted = "\"{"0".repeat(60)}...\""
