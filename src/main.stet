@@ -31,6 +31,9 @@ fn read_input(file: cli.FileOrDash?) -> Text {
 }
 
 fn describe(rejection: Rejection) -> Text {
+  // Nothing in it can be invisible, or pass for another character.
+  claim every c in result.bytes { ' ' <= c <= '~' }
+
   var entry = "{rejection.entry.first_bytes(max_quoted_bytes)}"
   if entry.size < rejection.entry.size { entry.add("...") }
   "line {rejection.line}, column {rejection.column}: \"{entry}\": {rejection.problem.message}"

@@ -113,6 +113,18 @@ test "a message shows each character outside ASCII by its code point" with scena
   })
 }
 
+test "whatever bytes an entry holds, its message is one line of printable ASCII" (
+  bytes: List<u8>,
+  text: Text,
+) with scenarios {
+  with_tool(() => {
+    write_file("pasted", concat(["#", text, bytes]))
+    outcome = run_command("pasted")
+    expect outcome.exit_code == 1 and outcome.stderr.ends_with("\n")
+    expect outcome.stderr.trim_suffix("\n").bytes.all(c => ' ' <= c <= '~')
+  })
+}
+
 test "a message shows only the start of a long entry" with scenarios {
   with_tool(() => {
     quoted = "\"{"0".repeat(60)}...\""
