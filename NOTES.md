@@ -1,9 +1,9 @@
 # Notes
 
 ## Open questions about the spec
-- **Should invisible characters be accepted?** A no-break space from a web page is rejected, and so
-  is the byte-order mark in the middle of two joined files. The position is right, but the entry
-  that's quoted looks fine. They could count as blanks, or the message could name them.
+- **Is `\x09` the right way to show a tab in a quoted entry?** A range may have a tab beside its
+  dash. Control characters were to stay escaped as they were, which left a tab as it is, but rule 9
+  allows only printable ASCII. Rule 9 wins, so a tab is escaped like the other control characters.
 
 ## Rules that must always hold
 1. The list that I get back names exactly the stamps that I wrote: none is added and none is lost.
@@ -17,15 +17,18 @@
    position included.
 8. If I join accepted lists that each end with a line break, the result is accepted, and names
    exactly the stamps that they name between them.
+9. The entry that a rejection quotes is shown in printable ASCII alone.
 
 ## Other rules that a user would notice
-- Input is UTF-8. An entry that holds other bytes is rejected like any other bad entry.
+- Input is UTF-8. An entry that holds other bytes is rejected like any other bad entry, and
+  they show as `<U+FFFD>`.
 - A line break is LF, CR LF or a CR alone, both between entries and in a position. Columns count
   characters from 1, and a tab is one column. CR, a byte-order mark and LF are two line breaks.
 - An entry with several problems is told of one. Its dashes are checked first, then each end from
   left to right, and then whether the ends clash. A range that's ambiguous is never called backward.
-- A message quotes up to 60 bytes of the bad entry, with any en dash shown as a hyphen and any
-  no-break space as a space.
+- A message quotes up to 60 bytes of the bad entry. They're counted once en dashes are hyphens and
+  no-break spaces are spaces, and before code points and control characters are written out.
+- A file's name in a message keeps its characters outside ASCII.
 - Catalog numbers have no thousands separator, so a comma inside a number isn't caught.
 - 12A is not 12a, and is never read as 12a. It's rejected.
 - There is no option to rewrite a file in place, and README.md has to warn against `> FILE`.

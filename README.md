@@ -54,6 +54,11 @@ list. These are the ranges that are rejected:
 | `C1-E5`, `1-C5` | It's ambiguous: its ends have different prefixes. |
 | `12-`, `-12`, `1-3-5` | It's ambiguous: it doesn't have exactly two ends. |
 
+The message quotes the bad entry in printable ASCII, so that you can see what's wrong with it. An en
+dash is shown as a hyphen, and a no-break space as a space. Any other character outside ASCII is
+shown by its code point, so C12 with a Cyrillic C is `"<U+0421>12"`. A control character is shown by
+its code, such as `\x09` for a tab.
+
 ## The standard form
 
 "Shortest" means the fewest characters in the notation above.
@@ -95,18 +100,20 @@ Proved, for every list that's accepted:
 Proved of the command, once its arguments are accepted, unless it's ended early, as by a closed pipe:
 - It reads the file that you name, or else standard input, and nothing else.
 - If it can't read its input, it prints no list and exits with 2. Otherwise it normalizes all of it.
-- If that's rejected, it prints no list, reports that rejection and exits with 1.
+- If that's rejected, it prints no list, reports that rejection and exits with 1. The message that
+  it makes of the rejection is all printable ASCII.
 - If it's accepted, it prints exactly the standard form and exits with 0, or else the printing
   fails and it exits with 3.
 
 Only tested:
 - Which of the true reasons is given for an entry that has several problems.
 - That a position is the same in the text as it was typed.
-- Turning a rejection into its message on standard error.
-- Which arguments are accepted, and exit code 141.
+- What a rejection's message says, including how each character is shown and where a long entry is
+  cut, and its reaching standard error.
+- Which arguments are accepted, and exit codes 101 and 141.
 
 The tests compare whole lists with a model that lists every stamp. They compare the entries that are
-read, or the whole rejection, with a second, plain reader: on every short text from two small
+read, or the whole rejection, with a second, plain reader: on every short text from three small
 alphabets, on 19,600 pairs of range ends, and with each ASCII character put anywhere in a sample
 list. Scripts run the built command on a list of two million entries, and with output that can't be
 written.

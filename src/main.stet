@@ -32,11 +32,33 @@ fn read_input(file: cli.FileOrDash?) -> Text {
 
 fn describe(rejection: Rejection) -> Text {
   // Nothing in it can be invisible, or pass for another character.
-  claim every c in result.bytes { ' ' <= c <= '~' }
+  claim is_printable_ascii(result)
 
-  var entry = "{rejection.entry.first_bytes(max_quoted_bytes)}"
-  if entry.size < rejection.entry.size { entry.add("...") }
+  quoted = rejection.entry.first_bytes(max_quoted_bytes)
+  var entry = ""
+  for char in quoted.chars {
+    invariant is_printable_ascii(entry)
+
+    entry.add(show_char(char))
+  }
+
+  if quoted.size < rejection.entry.size { entry.add("...") }
   "line {rejection.line}, column {rejection.column}: \"{entry}\": {rejection.problem.message}"
+}
+
+fn show_char(char: Char) -> Text {
+  claim is_printable_ascii(result)
+
+  code = Int(char)
+  match code {
+    0x20..=0x7e => "{char}"
+    0..=0x1f | 0x7f => "\\x{code.hex(2)}"
+    else => "<U+{code.hex(4).upper_ascii()}>"
+  }
+}
+
+spec fn is_printable_ascii(text: [u8]) -> Bool {
+  every c in text { ' ' <= c <= '~' }
 }
 
 // Prints the message on standard error, with any control characters escaped, and returns the code.

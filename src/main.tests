@@ -137,6 +137,17 @@ test "a message shows only the start of a long entry" with scenarios {
   })
 }
 
+test "a long entry is cut before its code points are written out" with scenarios {
+  with_tool(() => {
+    expect_quoted("é".repeat(30), "<U+00E9>".repeat(30))
+    expect_quoted("é".repeat(31), "<U+00E9>".repeat(30) + "...")
+
+    // An en dash and a no-break space take one byte each, like a hyphen and a space.
+    expect_quoted("#\u{a0}–\u{a0}{"1".repeat(56)}", "# - {"1".repeat(56)}")
+    expect_quoted("#\u{a0}–\u{a0}{"1".repeat(57)}", "# - {"1".repeat(56)}...")
+  })
+}
+
 test "bytes that aren't text are rejected, and control characters are escaped" with scenarios {
   with_tool(() => {
     write_file("damaged", concat(["1\n2 3", [0xff, 0x1b], "4"]))
@@ -144,6 +155,9 @@ test "bytes that aren't text are rejected, and control characters are escaped" w
     expect outcome.exit_code == 1 and outcome.stdout == ""
     expect outcome.stderr.starts_with("wantlist: line 2, column 3: ")
     expect not outcome.stderr.has(0x1b)
+    expect outcome == not_a_stamp("line 2, column 3", `3<U+FFFD>\x1b4`)
+    expect_quoted("!\u{0}\u{1f}\u{7f}~", `!\x00\x1f\x7f~`)
+    expect_quoted("1\t- ?", `1\x09- ?`)
   })
 }
 
@@ -153,6 +167,12 @@ test "a missing file or a wrong argument exits with 2" with scenarios {
       == CommandResult { exit_code: 2, stderr: "wantlist: \"x\": no such file or folder\n" }
     expect run_command("wants.txt wants.txt").exit_code == 2
     expect run_command("--help").stdout.contains("usage")
+  })
+}
+
+test "a file's name is shown as it is" with scenarios {
+  with_tool(() => {
+    expect run_command("é").stderr == "wantlist: \"é\": no such file or folder\n"
   })
 }
 
