@@ -3,7 +3,7 @@
 import ./spelling { stamp_text, suffix_text }
 import ./stamps { Entry, Stamp }
 
-pub const padding = ascii_set(" \t")
+const padding = ascii_set(" \t")
 
 // A text is a want list if each of its pieces is an entry.
 pub spec fn is_want_list(typed: [u8]) -> Bool {

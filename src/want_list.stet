@@ -68,7 +68,6 @@ pub proof fn joined_lists_add_up(a: Str, b: Str, joined: Str) {
 
   spec lines = a.bytes[..a.size - 1]
   spec line_break = a[a.size - 1]
-  prove a.bytes == lines + [line_break] + [] and joined.bytes == lines + [line_break] + b.bytes
   lines_add_up(lines, line_break, [])
   lines_add_up(lines, line_break, b)
   prove every stamp: Stamp { not asks_for([], stamp) }

@@ -1,7 +1,7 @@
 // The lemmas which show that what's before a line break and what's after it are lists of their own.
 import ../notation {
   asks_for, has_entry, has_only_entries_before, is_gap, is_line_break, is_piece, is_want_list,
-  plain_text, without_later_marks, without_marks, padding,
+  plain_text, without_later_marks, without_marks,
 }
 import ../stamps { Entry, Stamp }
 import ./replacing { replace_around, replace_at_start, replace_halves }
@@ -18,11 +18,12 @@ pub proof fn lines_add_up(a: [u8], c: u8, b: [u8]) {
 
   spec left = plain_text(a)
   spec right = plain_text(b)
-  prove left.size <= a.size and right.size <= b.size
   entries_around(left, c, right)
+
+  // An LF in place of a mark only adds an empty line.
   entries_around(left, c, ['\n'] + right)
   entries_around([], '\n', right)
-  prove "".bytes + ['\n'] + right == ['\n'] + right
+
   plain_text_around(a, c, b)
 }
 
@@ -39,7 +40,6 @@ proof fn plain_text_around(a: [u8], c: u8, b: [u8]) {
   replace_around(without_marks(left), c, without_marks(right), "–", "-")
   replace_around(without_marks(left), c, ['\n'] + without_marks(right), "–", "-")
   replace_at_start(['\n'] + without_marks(right), "–", "-")
-  prove (['\n'] + without_marks(right))[1..] == without_marks(right)
 }
 
 proof fn marks_around(a: [u8], c: u8, b: [u8]) {
@@ -48,20 +48,15 @@ proof fn marks_around(a: [u8], c: u8, b: [u8]) {
     or without_marks(a + [c] + b) == without_marks(a) + [c] + (['\n'] + without_marks(b))
 
   spec left = a.strip_prefix(mark) else a
-  prove ((a + [c] + b).strip_prefix(mark) else (a + [c] + b)) == left + ([c] + b) by {
-    prove (a + [c] + b)[a.size] == c
-    prove (a + [c] + b).starts_with(mark) == a.starts_with(mark)
-  }
+  prove ((a + [c] + b).strip_prefix(mark) else (a + [c] + b)) == left + ([c] + b)
 
   replace_halves(left, [c] + b, "\n\u{feff}", "\n")
-  replace_at_start([c] + b, "\n\u{feff}", "\n")
   replace_halves(
     left.replace("\n\u{feff}", "\n"),
     ([c] + b).replace("\n\u{feff}", "\n"),
     "\r\u{feff}",
     "\r\n",
   )
-  prove without_marks(a + [c] + b) == without_marks(a) + without_later_marks([c] + b)
   if c == '\n' { mark_after_lf(b) } else { mark_after_cr(b) }
 }
 
@@ -70,12 +65,8 @@ proof fn mark_after_lf(text: [u8]) {
 
   spec rest = (text.strip_prefix(mark) else text).replace("\n\u{feff}", "\n")
   replace_at_start(['\n'] + text, "\n\u{feff}", "\n")
-  prove (['\n'] + text).starts_with("\n\u{feff}") == text.starts_with(mark)
-  prove (['\n'] + text)[1..] == text
-  prove if text.starts_with(mark) { (['\n'] + text)[4..] == text[3..] }
   prove (['\n'] + text).replace("\n\u{feff}", "\n") == ['\n'] + rest
   replace_at_start(['\n'] + rest, "\r\u{feff}", "\r\n")
-  prove (['\n'] + rest)[1..] == rest
 }
 
 proof fn mark_after_cr(text: [u8]) {
@@ -89,13 +80,8 @@ proof fn mark_after_cr(text: [u8]) {
 
   spec rest = text.replace("\n\u{feff}", "\n")
   replace_at_start(['\r'] + text, "\n\u{feff}", "\n")
-  prove (['\r'] + text)[1..] == text
-  prove (['\r'] + text).replace("\n\u{feff}", "\n") == ['\r'] + rest
   first_mark_stays(text)
   replace_at_start(['\r'] + rest, "\r\u{feff}", "\r\n")
-  prove (['\r'] + rest).starts_with("\r\u{feff}") == rest.starts_with(mark)
-  prove (['\r'] + rest)[1..] == rest
-  prove if rest.starts_with(mark) { (['\r'] + rest)[4..] == rest[3..] }
 }
 
 // Dropping the marks after LFs neither adds a mark at the start nor takes one away.
@@ -109,12 +95,12 @@ proof fn first_mark_stays(text: [u8]) {
   }
 
   if text.starts_with(mark) {
-    replace_at_start(text, "\n\u{feff}", "\n")
     replace_at_start(text[1..], "\n\u{feff}", "\n")
     replace_at_start(text[2..], "\n\u{feff}", "\n")
   }
 }
 
+// The pieces of a text with a line break in it are those before the break, and those after it.
 proof fn entries_around(a: [u8], c: u8, b: [u8]) {
   require is_line_break(c)
 
@@ -144,8 +130,6 @@ proof fn entries_around(a: [u8], c: u8, b: [u8]) {
         is_piece(both, start, end) and both[start..end] == a[start..end]
       }
     }
-  } by {
-    piece_around(a, c, b, start, end)
   }
 
   prove every start: Int {
@@ -155,8 +139,6 @@ proof fn entries_around(a: [u8], c: u8, b: [u8]) {
           and both[start + shift..end + shift] == b[start..end]
       }
     }
-  } by {
-    piece_around(a, c, b, start + shift, end + shift)
   }
 }
 
@@ -169,38 +151,5 @@ proof fn piece_around(a: [u8], c: u8, b: [u8], start: Int, end: Int) {
     == (is_piece(a, start, end) or is_piece(b, start - shift, end - shift))
 
   prove is_gap(both, a.size)
-  prove every at in -1..=a.size { is_gap(both, at) == is_gap(a, at) } by { gap_before(a, c, b, at) }
-  prove every at in a.size..=both.size { is_gap(both, at) == is_gap(b, at - shift) } by {
-    gap_after(a, c, b, at - shift)
-  }
-
-  prove every at in -1..=b.size { is_gap(both, at + shift) == is_gap(b, at) } by {
-    gap_after(a, c, b, at)
-  }
-}
-
-proof fn gap_before(a: [u8], c: u8, b: [u8], at: Int) {
-  require is_line_break(c), -1 <= at <= a.size
-
-  spec both = a + [c] + b
-  claim is_gap(both, at) == is_gap(a, at)
-
-  if 0 <= at < a.size {
-    prove both[..at] == a[..at] and both[a.size] == c
-    prove both.skip(at, padding) == a.skip(at, padding)
-  }
-}
-
-proof fn gap_after(a: [u8], c: u8, b: [u8], at: Int) {
-  require is_line_break(c), -1 <= at <= b.size
-
-  spec both = a + [c] + b
-  spec shift = a.size + 1
-  claim is_gap(both, at + shift) == is_gap(b, at)
-
-  if 0 <= at < b.size {
-    prove both[a.size] == c
-    prove both[..at + shift].skip_back(padding) == b[..at].skip_back(padding) + shift
-    prove both.skip(at + shift, padding) == b.skip(at, padding) + shift
-  }
+  prove every at in a.size..=both.size { is_gap(both, at) == is_gap(b, at - shift) }
 }

@@ -20,12 +20,9 @@ pub proof fn replace_halves(a: [u8], b: [u8], part: [u8], by: [u8]) {
   if a.size > 0 {
     replace_at_start(a, part, by)
     replace_at_start(a + b, part, by)
-    prove (a + b).starts_with(part) == a.starts_with(part) by {
-      prove if a.size < part.size { (a + b)[a.size] != part[a.size] }
-    }
+    prove (a + b).starts_with(part) == a.starts_with(part)
 
     spec step = if a.starts_with(part) { part.size } else { 1 }
-    prove (a + b)[step..] == a[step..] + b
     replace_halves(a[step..], b, part, by)
   }
 }
@@ -40,14 +37,6 @@ pub proof fn replace_at_start(text: [u8], part: [u8], by: [u8]) {
   claim if not text.starts_with(part) {
     text.replace(part, by) == [text[0]] + text[1..].replace(part, by)
   }
-
-  if not text.starts_with(part) {
-    if text.find_bytes(part) is some(at) { prove at > 0 and appears_at(text[1..], part, at - 1) }
-    if text[1..].find_bytes(part) is some(at) {
-      prove appears_at(text, part, at + 1)
-      prove text.find_bytes(part) == some(at + 1)
-    }
-  }
 }
 
 // A byte that's in no match stays, and each side of it is replaced by itself.
@@ -57,5 +46,4 @@ pub proof fn replace_around(a: [u8], c: u8, b: [u8], part: [u8], by: [u8]) {
 
   replace_halves(a, [c] + b, part, by)
   replace_at_start([c] + b, part, by)
-  prove ([c] + b)[1..] == b and a + [c] + b == a + ([c] + b)
 }
