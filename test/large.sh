@@ -20,3 +20,13 @@ code=0
 [ "$code" = 1 ]
 [ ! -s out ]
 grep -qF 'line 1000001, column 4: "9-8": backward range' err
+
+# A million joined files, each with a byte-order mark, no-break spaces and a CR alone at its end.
+awk 'BEGIN { for (n = 1; n <= 1000000; n++) printf "\357\273\277%d\302\240-\302\240%d\r", n, n }' > in
+[ "$("$PROGRAM" in)" = 1-1000000 ]
+printf '\357\273\2777\302\24012\342\200\213' >> in
+code=0
+"$PROGRAM" in > out 2> err || code=$?
+[ "$code" = 1 ]
+[ ! -s out ]
+grep -qF 'line 1000001, column 3: "12<U+200B>": expected a stamp' err
