@@ -81,8 +81,8 @@ say (src/mistakes.stet). The proofs take those to say what this page does.
 Proved, for every text:
 - It's accepted exactly when it's a list in the notation above, however it's spaced or spelled.
 - Otherwise the rejection has the first bad entry, its line and column, and a reason that's true of
-  it. The position is in the text with the byte-order marks that start its lines dropped, its
-  no-break spaces made spaces and its en dashes made hyphens.
+  it. The position is in the text once its byte-order marks, no-break spaces and en dashes are
+  cleaned up.
 - With no-break spaces, it gets the same list or the same rejection as with plain spaces.
 - A range with ambiguous ends is never called backward.
 - Normalizing it always ends, and never crashes, given enough memory.
@@ -108,6 +108,8 @@ Proved of the command, once its arguments are accepted, unless it's ended early,
 Only tested:
 - Which of the true reasons is given for an entry that has several problems.
 - That a position is the same in the text as it was typed.
+- That a byte-order mark is rejected unless it starts a line. The claims drop marks by the same steps
+  as the code does.
 - What a rejection's message says, including how each character is shown and where a long entry is
   cut, and its reaching standard error.
 - Which arguments are accepted, and exit codes 101 and 141.
