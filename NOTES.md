@@ -1,12 +1,11 @@
 # Notes
 
 ## Open questions about the spec
-- **Is `\x09` the right way to show a tab in a quoted entry?** A range may have a tab beside its
-  dash. Control characters were to stay escaped as they were, which left a tab as it is, but rule 9
-  allows only printable ASCII. Rule 9 wins, so a tab is escaped like the other control characters.
+None.
 
 ## Rules that must always hold
-1. The list that I get back names exactly the stamps that I wrote: none is added and none is lost.
+1. A stamp is in the result exactly when my want list names it, no `--have` list names it, and, if
+   there are `--offer` lists, one of them names it. No other stamp is added or lost.
 2. A range of plain numbers never takes in a variety, and a variety never brings in its plain stamp
    or another variety.
 3. Two lists that name the same stamps come out identical.
@@ -18,6 +17,9 @@
 8. If I join accepted lists that each end with a line break, the result is accepted, and names
    exactly the stamps that they name between them.
 9. The entry that a rejection quotes is shown in printable ASCII alone.
+10. Whatever the other list is, the results of `--have` and of `--offer` with it share no stamp, and
+    between them name exactly my want list's stamps.
+11. If any list is rejected or can't be read, I get no list.
 
 ## Other rules that a user would notice
 - Input is UTF-8. An entry that holds other bytes is rejected like any other bad entry, and
@@ -34,5 +36,12 @@
 - There is no option to rewrite a file in place, and README.md has to warn against `> FILE`.
 - A range of one stamp, such as `5-5`, is accepted as that stamp.
 - A list can't have comments or headings, since the output would lose them.
-- `-` as the file means standard input.
+- `-` as a file means standard input, for one list at most. A want list with no FILE counts as that
+  one. Asking for it twice exits with 2 before any list is read.
+- Every list is read alone and checked, even where it couldn't change the result: the want list,
+  then the `--have` lists, then the `--offer` lists. Only the first bad one is reported.
+- A rejection in a `--have` or `--offer` list begins with that list's name, quoted as a missing
+  file's is, with `"-"` for standard input.
+- An empty `--offer` list offers nothing, which isn't the same as giving no `--offer`.
+- A range costs the same however wide it is, and a million entries against a million take seconds.
 - If the text of `--help` can't be written, the exit code is 101. Code 3 is only for a list.
