@@ -9,10 +9,32 @@ pub fn standardize(take entries: List<Entry>) -> List<Entry> {
   claim is_standard(result)
   claim written_size(result) <= written_size(old entries)
 
-  entries.sort_by(entry => series_order(entry))
-  var runs = join_neighbors(entries)
+  var runs = join_by_series(entries)
   runs.sort_by(run => catalog_order(run))
   runs
+}
+
+// Joins the entries that overlap or touch, and leaves each series together and in order.
+pub fn join_by_series(take entries: List<Entry>) -> List<Entry> {
+  claim same_stamps(result, old entries)
+  claim are_all_apart(result)
+  claim are_in_sequence(result)
+  claim written_size(result) <= written_size(old entries)
+
+  entries.sort_by(entry => series_order(entry))
+  join_neighbors(entries)
+}
+
+// Whether all of `entry` comes before all of `other`, in the order that `join_by_series` gives.
+pub fn ends_before(entry: Entry, other: Entry) -> Bool {
+  (prefix, series, _) = series_order(entry)
+  (prefix, series, entry.last) < series_order(other)
+}
+
+pub spec fn are_in_sequence(runs: [Entry]) -> Bool {
+  every j in 0..runs.size {
+    every i in 0..j { ends_before(runs[i], runs[j]) }
+  }
 }
 
 // Two lists that name the same stamps come out as the same entries.
@@ -50,6 +72,7 @@ fn join_neighbors(entries: [Entry]) -> List<Entry> {
 
   claim same_stamps(result, entries)
   claim are_all_apart(result)
+  claim are_in_sequence(result)
   claim written_size(result) <= written_size(entries)
 
   var runs = List<Entry>()
