@@ -1,11 +1,12 @@
-// wantlist [FILE]
+// wantlist [--have FILE]... [FILE]
 //
-// Exits with 1 if the list is rejected, with 2 for a wrong argument or input that can't be read,
+// Exits with 1 if a list is rejected, with 2 for a wrong argument or input that can't be read,
 // and with 3 if the list couldn't be written.
 import cli
 import io
 import system
-import ./reading { Rejection }
+import ./reading { Rejection, read_list }
+import ./stamps { Entry, Stamp, wants }
 import ./want_list
 
 const max_quoted_bytes = 60
@@ -15,9 +16,22 @@ const max_quoted_bytes = 60
 //
 // Entries are stamps (12, C12, C12a) or ranges (C12-15, C12a-c), separated by commas, semicolons,
 // blanks or line breaks.
-data Options { file: cli.FileOrDash? }
+//
+// The other lists have the same notation, and their option may be repeated. A FILE of - is standard
+// input, for one list at most. No file is ever changed.
+data Options {
+  have: List<cli.FileOrDash>,  // strike off the stamps that FILE names
+  file: cli.FileOrDash?,
+}
+  where have.count(list => is_stdin(list)) <= if is_stdin(file) { 0 } else { 1 },
+    "only one list can come from standard input, which is also where a want list with no FILE is read"
 
-Options is cli.Cli { file as "FILE" }
+Options is cli.Cli { have as "--have FILE", file as "FILE" }
+
+// A rejection in a list other than the want list.
+data NamedRejection { name: Text, rejection: Rejection }
+
+fn is_stdin(file: cli.FileOrDash?) -> Bool { file?.file() is none }
 
 // Bytes that aren't UTF-8 become U+FFFD, which no entry can hold, so they're rejected by position.
 fn read_input(file: cli.FileOrDash?) -> Text {
@@ -28,6 +42,52 @@ fn read_input(file: cli.FileOrDash?) -> Text {
   claim before io.Reader.read_all(_, max_bytes) { max_bytes == system.no_limit }
 
   io.reader_or_stdin(file?.path()).read_all().utf8_lossy()
+}
+
+fn load(file: cli.FileOrDash?) -> List<Entry> {
+  // It opens only this input, and all that's in it is read as one list.
+  claim before io.reader_or_stdin(path) { path == file?.path() }
+  claim io.reader_or_stdin.calls.size <= 1
+  claim read_list.calls.size <= 1
+  claim after io.Reader.read_all(_, _) returned _ { read_list called }
+  claim before read_list(text) {
+    any io.Reader.read_all(_, _) returned bytes { text.bytes == bytes.utf8_lossy() }
+  }
+
+  // The answer is the reader's, unless the input can't be read.
+  claim read_input called
+  claim (read_input failed _) == (fails io.Error)
+  claim every read_list(_) returned entries { succeeds and result == entries }
+  claim every read_list(_) failed rejection { fails Rejection(failure) and failure == rejection }
+
+  read_list(read_input(file))
+}
+
+// The entries of all these lists. It stops at the first that can't be read or is rejected.
+fn load_all(files: [cli.FileOrDash]) -> List<Entry> {
+  var entries = List<Entry>()
+  for file in files {
+    list = load(file) catch Rejection(rejection) {
+      fail NamedRejection { name: file.text(), rejection }
+    }
+
+    entries.append(list)
+  }
+
+  entries
+}
+
+fn answer(options: Options) -> Text {
+  // A want list alone is read once, and is just normalized.
+  claim if options.have.is_empty() { load.calls.size <= 1 }
+  claim before load(file) { load called or file == options.file }
+  claim if succeeds and options.have.is_empty() {
+    any read_list(text) returned _ { result == want_list.normalize(text) }
+  }
+
+  wanted = load(options.file)
+  owned = load_all(options.have)
+  want_list.still_wanted(wanted, owned)
 }
 
 fn describe(rejection: Rejection) -> Text {
@@ -67,44 +127,41 @@ fn report_error(exit_code: u8, message: Str) -> u8 {
 }
 
 fn main() -> u8 {
-  // With good arguments, it reads the input, or else exits with 2.
+  // With good arguments, it works out one answer from them.
   claim cli.read<Options>(_, _, _, _, _) called
-  claim after cli.read<Options>(_, _, _, _, _) returned _ { read_input called }
-  claim if read_input failed _ { result == 2 and io.printed() == "".bytes }
-
-  // It opens only the input that the arguments name, and takes nothing from it in another way.
-  claim before io.reader_or_stdin(path) {
-    any cli.read<Options>(_, _, _, _, _) returned options { path == options.file?.path() }
+  claim after cli.read<Options>(_, _, _, _, _) returned _ { answer called }
+  claim before answer(given) {
+    any cli.read<Options>(_, _, _, _, _) returned options { identical(given, options) }
   }
 
-  claim io.reader_or_stdin.calls.size <= 1
+  claim answer.calls.size <= 1
+
+  // It reads nothing in another way, and changes no file.
   claim never uses files except [io.reader_or_stdin, io.Reader.read_all]
   claim never uses Stdin except [io.reader_or_stdin, io.Reader.read_all]
 
-  // All of the input is normalized, once.
-  claim want_list.normalize.calls.size <= 1
-  claim after io.Reader.read_all(_, _) returned _ { want_list.normalize called }
-  claim before want_list.normalize(text) {
-    any io.Reader.read_all(_, _) returned bytes { text.bytes == bytes.utf8_lossy() }
-  }
-
-  // It prints exactly the standard form, or else exits with 3 because the printing failed.
-  claim every want_list.normalize(_) returned list {
+  // It prints exactly that answer, or else exits with 3 because the printing failed.
+  claim every answer(_) returned list {
     (result == 0 and io.printed() == list.bytes) or result == 3
   }
 
   claim if result == 3 { io.with_stdout failed _ }
 
-  // A rejected list prints nothing, and its rejection is the one that's reported.
-  claim if want_list.normalize failed _ { result == 1 and io.printed() == "".bytes }
-  claim after want_list.normalize(_) failed rejection {
-    report_error(1, describe(rejection)) called
-  }
+  // If any list can't be read or is rejected, it prints nothing.
+  claim if read_input failed _ { result == 2 and io.printed() == "".bytes }
+  claim if read_list failed _ { result == 1 and io.printed() == "".bytes }
+
+  // The rejection that stopped it is the one that's reported.
+  claim after answer(_) failed Rejection(rejection) { report_error(1, describe(rejection)) called }
 
   options = cli.read<Options>("wantlist") catch e { return cli.report(e) }
-  input = read_input(options.file) catch e { return report_error(2, "{e}") }
-  output = want_list.normalize(input) catch rejection {
-    return report_error(1, describe(rejection))
+  output = answer(options) catch e {
+    return match e {
+      io.Error(error) => report_error(2, "{error}")
+      Rejection(rejection) => report_error(1, describe(rejection))
+      NamedRejection(named) =>
+        report_error(1, "{quoted_line(named.name)}: {describe(named.rejection)}")
+    }
   }
 
   io.with_stdout(add => add(output)) catch e {

@@ -1,5 +1,5 @@
 // These tests run the real main on a simulated machine.
-import server/scenarios { CommandResult, run_command, start_command, write_file }
+import server/scenarios { CommandResult, read_file, run_command, start_command, write_file }
 import ./reading { Problem }
 
 const messy = "C3, c1; C2\n14 12 - 13, 13a\n12b, 12a, 12c, 7, 7\n"
@@ -181,5 +181,92 @@ test "a reader that goes away ends the tool with 141" with scenarios {
     process = start_command("wants.txt")
     process.close_output()
     expect process.wait_for_exit(1m) == 141
+  })
+}
+
+fn printed(list: Str) -> CommandResult { CommandResult { stdout: "{list}\n" } }
+
+fn missing(name: Str) -> CommandResult {
+  CommandResult { exit_code: 2, stderr: "wantlist: \"{name}\": no such file or folder\n" }
+}
+
+const backward = "backward range: it ends before it starts"
+
+test "--have strikes off the stamps that its list names, and changes no file" with scenarios {
+  with_tool(() => {
+    write_file("wants.txt", "1-10, 12a-e, C1-6\n")
+    write_file("bought.txt", "5, 12c\nc1-3, 99\n")
+    expect run_command("--have bought.txt wants.txt") == printed("1-4,6-10,12a-b,12d-e,C4-6")
+    expect read_file("wants.txt") == "1-10, 12a-e, C1-6\n"
+    expect read_file("bought.txt") == "5, 12c\nc1-3, 99\n"
+  })
+}
+
+test "only the very same stamp is struck off" with scenarios {
+  with_tool(() => {
+    write_file("album.txt", "1-12, 13a, 14b, C13\n")
+    expect run_command("--have album.txt", input: "11-14, 12a-c, 13a\n") == printed("12a-c,13-14")
+  })
+}
+
+test "the widest range can be cut" with scenarios {
+  with_tool(() => {
+    write_file("album.txt", "0, 1000-9223372036854775806\n")
+    expect run_command("--have album.txt", input: "0-9223372036854775807\n")
+      == printed("1-999,9223372036854775807")
+  })
+}
+
+test "an empty --have list strikes off nothing, and a full one leaves an empty line"
+    with scenarios {
+  with_tool(() => {
+    expect run_command("wants.txt --have -", input: "") == CommandResult { stdout: standard }
+    expect run_command("wants.txt --have wants.txt") == printed("")
+  })
+}
+
+test "each --have list is read alone, and may be named again" with scenarios {
+  with_tool(() => {
+    write_file("a", "1")
+    write_file("b", "2")
+    expect run_command("--have a --have b --have a", input: "1-3 12") == printed("3,12")
+  })
+}
+
+test "a rejection begins with its list's name, unless that's the want list" with scenarios {
+  with_tool(() => {
+    write_file("bad", "1\n7, 15-12\n")
+    message = "line 2, column 4: \"15-12\": {backward}"
+    expect run_command("--have wants.txt --have bad") == rejected("\"bad\": {message}")
+    expect run_command("wants.txt --have -", input: "1\n7, 15-12") == rejected("\"-\": {message}")
+    expect run_command("bad --have wants.txt") == rejected(message)
+    expect run_command("bad --have x") == rejected(message)
+    expect run_command("x --have bad") == missing("x")
+  })
+}
+
+test "a rejected list's name is quoted just as it would be if it were missing" with scenarios {
+  with_tool(() => {
+    names = [("é 1", "é 1"), ("./a", "./a"), ("a\"b\\c\t\n", `a\x22b\x5cc\x09\x0a`)]
+    for (name, shown) in names {
+      expect run_command("--have '{name}'") == missing(shown)
+      write_file(name.trim_prefix("./"), "9-8")
+      expect run_command("--have '{name}'")
+        == rejected("\"{shown}\": line 1, column 1: \"9-8\": {backward}")
+    }
+  })
+}
+
+fn expect_stdin_refused(arguments: Str) {
+  outcome = run_command(arguments, input: "9-8\n")
+  expect outcome.exit_code == 2 and outcome.stdout == ""
+  expect outcome.stderr.contains("only one list can come from standard input")
+}
+
+test "asking for standard input twice is refused before any list is read" with scenarios {
+  with_tool(() => {
+    expect_stdin_refused("--have -")
+    expect_stdin_refused("- --have -")
+    expect_stdin_refused("x --have - --have -")
   })
 }

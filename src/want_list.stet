@@ -1,15 +1,30 @@
 // The whole job, from the text that a collector typed to its standard form.
 import ./lemmas/joining { lines_add_up }
 import ./lemmas/replacing { spaces_are_replaced_once }
+import ./matching { difference }
 import ./mistakes { reports_first_mistake }
 import ./notation { ask_for_same_stamps, asks_for, is_line_break, is_want_list, plain_text }
 import ./reading { Rejection, read_list }
 import ./runs { same_stamps_same_entries, standardize }
 import ./spelling { list_text, list_text_size }
-import ./stamps { Stamp, is_standard, same_stamps }
+import ./stamps { Entry, Stamp, is_standard, same_stamps, wants }
 import ./writing { write_list }
 
-// Returns one line, with its line break.
+// The wanted stamps that aren't owned, as one line with its line break.
+pub fn still_wanted(take wanted: List<Entry>, take owned: List<Entry>) -> Text {
+  claim never panics
+  claim terminates
+  claim is_want_list(result) and is_standard(read_list(result))
+  claim result.bytes == list_text(read_list(result))
+  claim every stamp: Stamp {
+    asks_for(result, stamp) == (wants(old wanted, stamp) and not wants(old owned, stamp))
+  }
+
+  if not owned.is_empty() { wanted = difference(wanted, owned) }
+  write_list(standardize(wanted))
+}
+
+// The answer for a want list alone.
 pub fn normalize(text: Str) -> Text {
   claim never panics
   claim terminates
@@ -28,7 +43,7 @@ pub fn normalize(text: Str) -> Text {
   // Any other text is rejected at its first bad entry, for a reason that's true.
   claim if fails Rejection(rejection) { reports_first_mistake(plain_text(text), rejection) }
 
-  write_list(standardize(read_list(text)))
+  still_wanted(read_list(text), [])
 }
 
 pub proof fn same_stamps_same_output(a: Str, b: Str) {
