@@ -1,4 +1,4 @@
-// wantlist [--have FILE]... [FILE]
+// wantlist [--have FILE]... [--offer FILE]... [FILE]
 //
 // Exits with 1 if a list is rejected, with 2 for a wrong argument or input that can't be read,
 // and with 3 if the list couldn't be written.
@@ -17,16 +17,19 @@ const max_quoted_bytes = 60
 // Entries are stamps (12, C12, C12a) or ranges (C12-15, C12a-c), separated by commas, semicolons,
 // blanks or line breaks.
 //
-// The other lists have the same notation, and their option may be repeated. A FILE of - is standard
-// input, for one list at most. No file is ever changed.
+// The other lists have the same notation. If an option is repeated, a stamp in any of its lists
+// counts. Only one list can come from standard input, and no file is ever changed.
 data Options {
-  have: List<cli.FileOrDash>,  // strike off the stamps that FILE names
+  have: List<cli.FileOrDash>,   // strike off the stamps that FILE names
+  offer: List<cli.FileOrDash>,  // keep only the wanted stamps that FILE names
   file: cli.FileOrDash?,
 }
-  where have.count(list => is_stdin(list)) <= if is_stdin(file) { 0 } else { 1 },
+  where (have + offer).count(list => is_stdin(list)) <= if is_stdin(file) { 0 } else { 1 },
     "only one list can come from standard input, which is also where a want list with no FILE is read"
 
-Options is cli.Cli { have as "--have FILE", file as "FILE" }
+Options is cli.Cli {
+  have as "--have FILE", offer as "--offer FILE", file as "FILE"
+}
 
 // A rejection in a list other than the want list.
 data NamedRejection { name: Text, rejection: Rejection }
@@ -79,15 +82,16 @@ fn load_all(files: [cli.FileOrDash]) -> List<Entry> {
 
 fn answer(options: Options) -> Text {
   // A want list alone is read once, and is just normalized.
-  claim if options.have.is_empty() { load.calls.size <= 1 }
+  claim if options.have.is_empty() and options.offer.is_empty() { load.calls.size <= 1 }
   claim before load(file) { load called or file == options.file }
-  claim if succeeds and options.have.is_empty() {
+  claim if succeeds and options.have.is_empty() and options.offer.is_empty() {
     any read_list(text) returned _ { result == want_list.normalize(text) }
   }
 
   wanted = load(options.file)
   owned = load_all(options.have)
-  want_list.still_wanted(wanted, owned)
+  offered = load_all(options.offer)
+  want_list.still_wanted(wanted, owned, if options.offer.is_empty() { none } else { offered })
 }
 
 fn describe(rejection: Rejection) -> Text {

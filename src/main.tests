@@ -268,5 +268,56 @@ test "asking for standard input twice is refused before any list is read" with s
     expect_stdin_refused("--have -")
     expect_stdin_refused("- --have -")
     expect_stdin_refused("x --have - --have -")
+    expect_stdin_refused("--offer -")
+    expect_stdin_refused("x --offer - --offer -")
+    expect_stdin_refused("--offer - wants.txt --have -")
+  })
+}
+
+test "--offer keeps the wanted stamps that any of its lists names" with scenarios {
+  with_tool(() => {
+    write_file("wants.txt", "1-20, 15a, C1-5\n")
+    write_file("page1.txt", "40, 14-16, 3-5")
+    write_file("page2.txt", "6; C5-9, 15b")
+    expect run_command("wants.txt --offer page1.txt --offer page2.txt") == printed("3-6,14-16,C5")
+  })
+}
+
+test "an empty --offer list offers nothing" with scenarios {
+  with_tool(() => {
+    write_file("empty.txt", "")
+    expect run_command("--offer empty.txt", input: "1-3, 2a\n") == printed("")
+  })
+}
+
+test "together, the options give what to buy" with scenarios {
+  with_tool(() => {
+    write_file("wants.txt", "1-9, 7a-d, B1-4\n")
+    write_file("dealer.txt", "2-8, 7b-z, B4, E1\n")
+    write_file("album.txt", "3, 7c\n")
+    expect run_command("--have - --offer dealer.txt --have album.txt wants.txt", input: "7, b4\n")
+      == printed("2,4-6,7b,7d,8")
+  })
+}
+
+test "every list is checked, and the --have lists before the --offer lists" with scenarios {
+  with_tool(() => {
+    write_file("dealer.txt", "12a-13\n")
+    write_file("bought.txt", "1\n7, 15-12\n")
+    bad_purchase = rejected("\"bought.txt\": line 2, column 4: \"15-12\": {backward}")
+    bad_offer = rejected("\"dealer.txt\": line 1, column 1: \"12a-13\": {sample(:mixed_kinds).1}")
+    expect run_command("--offer dealer.txt --have bought.txt", input: "") == bad_purchase
+    expect run_command("--offer x --have bought.txt --have y") == bad_purchase
+    expect run_command("--offer dealer.txt --have x --have bought.txt") == missing("x")
+    expect run_command("--offer wants.txt --offer dealer.txt --offer x") == bad_offer
+    expect run_command("--offer x --offer dealer.txt") == missing("x")
+  })
+}
+
+test "--help describes both options" with scenarios {
+  with_tool(() => {
+    help = run_command("--help").stdout
+    expect help.contains("--have FILE") and help.contains("strike off the stamps")
+    expect help.contains("--offer FILE") and help.contains("keep only the wanted stamps")
   })
 }

@@ -13,6 +13,20 @@ pub fn difference(take entries: List<Entry>, take others: List<Entry>) -> List<E
   runs.flat_map(run => parts_between(run, overlapping(cuts, run)))
 }
 
+// The stamps that both lists name.
+pub fn intersection(take entries: List<Entry>, take others: List<Entry>) -> List<Entry> {
+  claim every stamp: Stamp {
+    wants(result, stamp) == (wants(old entries, stamp) and wants(old others, stamp))
+  }
+
+  (runs, other_runs) = (join_by_series(entries), join_by_series(others))
+  runs.flat_map(run => overlapping(other_runs, run).map(other => shared_part(run, other)))
+}
+
+fn shared_part(run: Entry, other: Entry) -> Entry {
+  Entry { ..run, first: max(run.first, other.first), last: min(run.last, other.last) }
+}
+
 // The runs that share a stamp with `entry`.
 fn overlapping(runs: [Entry], entry: Entry) -> [Entry] {
   proved require are_in_sequence(runs)

@@ -28,3 +28,15 @@ test "cuts may reach both ends of the numbers and of the suffixes" {
   expect difference([varieties(top, 'a', 'z')], [varieties(top, 'b', 'z')])
     == [varieties(top, 'a', 'a')]
 }
+
+test "two lists share the parts where their runs overlap" {
+  expect intersection([plain(8, 9), plain(1, 3), plain(5, 6)], [plain(3, 8), plain(4, 4)])
+    == [plain(3, 3), plain(5, 6), plain(8, 8)]
+  expect intersection([plain(0, top)], [plain(top, top), plain(0, 0)])
+    == [plain(0, 0), plain(top, top)]
+}
+
+test "runs that only touch, or are of different series, share nothing" {
+  expect intersection([plain(1, 10)], [plain(0, 0), plain(11, 11), plain(1, 10, "C")]) == []
+  expect intersection([varieties(98, 'a', 'c')], [plain(1, 200), varieties(97, 'a', 'z')]) == []
+}

@@ -1,7 +1,7 @@
 // The whole job, from the text that a collector typed to its standard form.
 import ./lemmas/joining { lines_add_up }
 import ./lemmas/replacing { spaces_are_replaced_once }
-import ./matching { difference }
+import ./matching { difference, intersection }
 import ./mistakes { reports_first_mistake }
 import ./notation { ask_for_same_stamps, asks_for, is_line_break, is_want_list, plain_text }
 import ./reading { Rejection, read_list }
@@ -10,17 +10,25 @@ import ./spelling { list_text, list_text_size }
 import ./stamps { Entry, Stamp, is_standard, same_stamps, wants }
 import ./writing { write_list }
 
-// The wanted stamps that aren't owned, as one line with its line break.
-pub fn still_wanted(take wanted: List<Entry>, take owned: List<Entry>) -> Text {
+// The wanted stamps that aren't owned and are on offer, as one line with its line break. `offered`
+// is none if there's no dealer's list, which isn't the same as an empty one.
+pub fn still_wanted(
+  take wanted: List<Entry>,
+  take owned: List<Entry>,
+  take offered: List<Entry>?,
+) -> Text {
   claim never panics
   claim terminates
   claim is_want_list(result) and is_standard(read_list(result))
   claim result.bytes == list_text(read_list(result))
   claim every stamp: Stamp {
-    asks_for(result, stamp) == (wants(old wanted, stamp) and not wants(old owned, stamp))
+    is_on_offer = if old offered is some(offer) { wants(offer, stamp) } else { true }
+    asks_for(result, stamp)
+      == (wants(old wanted, stamp) and not wants(old owned, stamp) and is_on_offer)
   }
 
   if not owned.is_empty() { wanted = difference(wanted, owned) }
+  if take offered is some(offer) { wanted = intersection(wanted, offer) }
   write_list(standardize(wanted))
 }
 
@@ -43,7 +51,7 @@ pub fn normalize(text: Str) -> Text {
   // Any other text is rejected at its first bad entry, for a reason that's true.
   claim if fails Rejection(rejection) { reports_first_mistake(plain_text(text), rejection) }
 
-  still_wanted(read_list(text), [])
+  still_wanted(read_list(text), [], none)
 }
 
 pub proof fn same_stamps_same_output(a: Str, b: Str) {
