@@ -104,6 +104,42 @@ test "a messy list comes out as the model says, and stays that way" (list: List<
   expect normalize(expected) == expected
 }
 
+fn stamps_in(list: [Typed]) -> Set<Text> { Set.of(list.flat_map(typed => typed.stamps())) }
+fn entries_in(list: [Typed]) -> List<Entry> { read_list(type_out(list)) }
+
+test "striking off and matching an offer come out as the model says" (
+  wanted: List<Typed>,
+  owned: List<Typed>,
+  offered: List<Typed>,
+) {
+  lacking = stamps_in(wanted).difference(stamps_in(owned))
+  expect still_wanted(entries_in(wanted), entries_in(owned), none) == model(lacking)
+  expect still_wanted(entries_in(wanted), [], entries_in(offered))
+    == model(stamps_in(wanted).intersection(stamps_in(offered)))
+  expect still_wanted(entries_in(wanted), entries_in(owned), entries_in(offered))
+    == model(lacking.intersection(stamps_in(offered)))
+}
+
+// The numbers from 0 to 5 whose bits are set.
+fn numbers_in(bits: Int) -> List<Text> {
+  List
+    .filled_by(6, number => number)
+    .filter(number => (bits >> number) % 2 == 1)
+    .map(number => "{number}")
+}
+
+test "every pair of sets of six numbers is split as the model says" {
+  for wanted_bits in 0..64 {
+    for other_bits in 0..64 {
+      wanted = read_list(numbers_in(wanted_bits).join(" "))
+      other = read_list(numbers_in(other_bits).join(" "))
+      expect still_wanted(wanted, other, none)
+        == model(Set.of(numbers_in(wanted_bits & ~other_bits)))
+      expect still_wanted(wanted, [], other) == model(Set.of(numbers_in(wanted_bits & other_bits)))
+    }
+  }
+}
+
 table LineBreak | text: Str {
   lf            | "\n"
   cr_lf         | "\r\n"
