@@ -5,8 +5,10 @@
 import cli
 import io
 import system
+import ./notation { asks_for }
 import ./reading { Rejection, read_list }
-import ./stamps { Entry, Stamp, wants }
+import ./spelling { list_text }
+import ./stamps { Entry, Stamp, is_standard, wants }
 import ./want_list
 
 const max_quoted_bytes = 60
@@ -68,8 +70,24 @@ fn load(file: cli.FileOrDash?) -> List<Entry> {
 
 // The entries of all these lists. It stops at the first that can't be read or is rejected.
 fn load_all(files: [cli.FileOrDash]) -> List<Entry> {
+  claim before load(file) {
+    load never failed _ and load.calls.size < files.size and file == files[load.calls.size]
+  }
+
+  claim succeeds == (load never failed _)
+  claim if succeeds { load.calls.size == files.size }
+  claim if succeeds {
+    every stamp: Stamp { wants(result, stamp) == is_named_in(load.calls, stamp) }
+  }
+
+  claim after load(file) failed Rejection(rejection) {
+    fails NamedRejection(named) and named.rejection == rejection and file?.text() == named.name
+  }
+
   var entries = List<Entry>()
   for file in files {
+    invariant every stamp: Stamp { wants(entries, stamp) == is_named_in(load.calls, stamp) }
+
     list = load(file) catch Rejection(rejection) {
       fail NamedRejection { name: file.text(), rejection }
     }
@@ -81,9 +99,43 @@ fn load_all(files: [cli.FileOrDash]) -> List<Entry> {
 }
 
 fn answer(options: Options) -> Text {
-  // A want list alone is read once, and is just normalized.
-  claim if options.have.is_empty() and options.offer.is_empty() { load.calls.size <= 1 }
-  claim before load(file) { load called or file == options.file }
+  // The lists are read in this order, each once, until one is bad.
+  spec files = [options.file] + (options.have + options.offer).map(file => some(file))
+  claim before load(file) {
+    load never failed _ and load.calls.size < files.size and file == files[load.calls.size]
+  }
+
+  claim succeeds == (load never failed _)
+  claim if succeeds { load.calls.size == files.size }
+
+  // A rejection is passed on as it is, with its list's name unless that's the want list.
+  claim every load(file) failed failure {
+    if failure is Rejection(rejection) {
+      if load.calls.size == 1 {
+        fails Rejection(passed) and passed == rejection
+      } else {
+        fails NamedRejection(named) and named.rejection == rejection and file?.text() == named.name
+      }
+    }
+  }
+
+  // A stamp is in the result just when it's wanted, isn't owned, and is on offer if there are
+  // offers.
+  claim if succeeds {
+    every stamp: Stamp {
+      offers_at = 1 + options.have.size
+      asks_for(result, stamp)
+        == (is_named_in(load.calls[..1], stamp)
+          and not is_named_in(load.calls[1..offers_at], stamp)
+          and (options.offer.is_empty() or is_named_in(load.calls[offers_at..], stamp)))
+    }
+  }
+
+  // The result is in the standard form, and a want list alone is just normalized.
+  claim if succeeds {
+    is_standard(read_list(result)) and result.bytes == list_text(read_list(result))
+  }
+
   claim if succeeds and options.have.is_empty() and options.offer.is_empty() {
     any read_list(text) returned _ { result == want_list.normalize(text) }
   }
@@ -92,6 +144,10 @@ fn answer(options: Options) -> Text {
   owned = load_all(options.have)
   offered = load_all(options.offer)
   want_list.still_wanted(wanted, owned, if options.offer.is_empty() { none } else { offered })
+}
+
+spec fn is_named_in(loads: [CallOf<load>], stamp: Stamp) -> Bool {
+  any call in loads { call.result is some(list) and wants(list, stamp) }
 }
 
 fn describe(rejection: Rejection) -> Text {
@@ -108,6 +164,11 @@ fn describe(rejection: Rejection) -> Text {
 
   if quoted.size < rejection.entry.size { entry.add("...") }
   "line {rejection.line}, column {rejection.column}: \"{entry}\": {rejection.problem.message}"
+}
+
+// The name is quoted as it is in an io.Error.
+fn describe_named(named: NamedRejection) -> Text {
+  "{quoted_line(named.name)}: {describe(named.rejection)}"
 }
 
 fn show_char(char: Char) -> Text {
@@ -141,6 +202,8 @@ fn main() -> u8 {
   claim answer.calls.size <= 1
 
   // It reads nothing in another way, and changes no file.
+  claim never uses load except [answer]
+  claim never uses io.reader_or_stdin except [load]
   claim never uses files except [io.reader_or_stdin, io.Reader.read_all]
   claim never uses Stdin except [io.reader_or_stdin, io.Reader.read_all]
 
@@ -157,14 +220,16 @@ fn main() -> u8 {
 
   // The rejection that stopped it is the one that's reported.
   claim after answer(_) failed Rejection(rejection) { report_error(1, describe(rejection)) called }
+  claim after answer(_) failed NamedRejection(named) {
+    report_error(1, describe_named(named)) called
+  }
 
   options = cli.read<Options>("wantlist") catch e { return cli.report(e) }
   output = answer(options) catch e {
     return match e {
       io.Error(error) => report_error(2, "{error}")
       Rejection(rejection) => report_error(1, describe(rejection))
-      NamedRejection(named) =>
-        report_error(1, "{quoted_line(named.name)}: {describe(named.rejection)}")
+      NamedRejection(named) => report_error(1, describe_named(named))
     }
   }
 

@@ -10,7 +10,16 @@ pub fn difference(take entries: List<Entry>, take others: List<Entry>) -> List<E
 
   // Both are joined first, or a range that's repeated would be cut up again for each repeat.
   (runs, cuts) = (join_by_series(entries), join_by_series(others))
-  runs.flat_map(run => parts_between(run, overlapping(cuts, run)))
+  var parts = List<Entry>()
+  for at, run in runs {
+    invariant every stamp: Stamp {
+      wants(parts, stamp) == (wants(runs[..at], stamp) and not wants(cuts, stamp))
+    }
+
+    parts.append(parts_outside(run, cuts))
+  }
+
+  parts
 }
 
 // The stamps that both lists name.
@@ -20,25 +29,38 @@ pub fn intersection(take entries: List<Entry>, take others: List<Entry>) -> List
   }
 
   (runs, other_runs) = (join_by_series(entries), join_by_series(others))
-  runs.flat_map(run => overlapping(other_runs, run).map(other => shared_part(run, other)))
+  var parts = List<Entry>()
+  for at, run in runs {
+    invariant every stamp: Stamp {
+      wants(parts, stamp) == (wants(runs[..at], stamp) and wants(other_runs, stamp))
+    }
+
+    parts.append(parts_inside(run, other_runs))
+  }
+
+  parts
 }
 
-fn shared_part(run: Entry, other: Entry) -> Entry {
-  Entry { ..run, first: max(run.first, other.first), last: min(run.last, other.last) }
-}
+// What's left of `run` around the cuts.
+fn parts_outside(run: Entry, cuts: [Entry]) -> List<Entry> {
+  proved require are_in_sequence(cuts)
+  claim every stamp: Stamp {
+    wants(result, stamp) == (run.names(stamp) and not wants(cuts, stamp))
+  }
 
-// The runs that share a stamp with `entry`.
-fn overlapping(runs: [Entry], entry: Entry) -> [Entry] {
-  proved require are_in_sequence(runs)
-
-  rest = runs[runs.partition_point(run => ends_before(run, entry))..]
-  rest[..rest.partition_point(run => not ends_before(entry, run))]
-}
-
-// What's left of `run` around the cuts, which are in order and all overlap it.
-fn parts_between(run: Entry, cuts: [Entry]) -> List<Entry> {
+  inner_cuts = overlapping(cuts, run)
   var parts = List<Entry>(), first = run.first
-  for cut in cuts {
+  for at, cut in inner_cuts {
+    // The parts are right for the stamps before `first`, which is just past the cuts so far.
+    invariant first == if at == 0 { run.first } else { inner_cuts[at - 1].last + 1 }
+    invariant run.first <= first <= run.last
+    invariant every stamp: Stamp {
+      (wants(parts, stamp) or Entry { ..run, first }.names(stamp))
+        == (run.names(stamp) and not wants(inner_cuts[..at], stamp))
+    }
+
+    invariant every part in parts { part.last < first }
+
     if first < cut.first { parts.push(Entry { ..run, first, last: cut.first - 1 }) }
     if cut.last >= run.last { return parts }
     first = cut.last + 1
@@ -46,4 +68,37 @@ fn parts_between(run: Entry, cuts: [Entry]) -> List<Entry> {
 
   parts.push(Entry { ..run, first })
   parts
+}
+
+// The parts of `run` that the others name too.
+fn parts_inside(run: Entry, others: [Entry]) -> List<Entry> {
+  proved require are_in_sequence(others)
+  claim every stamp: Stamp {
+    wants(result, stamp) == (run.names(stamp) and wants(others, stamp))
+  }
+
+  overlapping(others, run).map(other => Entry {
+    ..run,
+    first: max(run.first, other.first),
+    last: min(run.last, other.last),
+  })
+}
+
+// The runs that share a stamp with `entry`.
+fn overlapping(runs: [Entry], entry: Entry) -> [Entry] {
+  proved require are_in_sequence(runs)
+  claim are_in_sequence(result)
+  claim every run in result {
+    run.prefix == entry.prefix
+      and run.series == entry.series
+      and run.first <= entry.last
+      and entry.first <= run.last
+  }
+
+  claim every stamp: Stamp {
+    if entry.names(stamp) { wants(result, stamp) == wants(runs, stamp) }
+  }
+
+  rest = runs[runs.partition_point(run => ends_before(run, entry))..]
+  rest[..rest.partition_point(run => not ends_before(entry, run))]
 }

@@ -19,8 +19,9 @@ pub fn still_wanted(
 ) -> Text {
   claim never panics
   claim terminates
-  claim is_want_list(result) and is_standard(read_list(result))
+  claim is_standard(read_list(result))
   claim result.bytes == list_text(read_list(result))
+  claim is_want_list(result)
   claim every stamp: Stamp {
     is_on_offer = if old offered is some(offer) { wants(offer, stamp) } else { true }
     asks_for(result, stamp)
@@ -63,6 +64,19 @@ pub proof fn second_run_changes_nothing(text: Str) {
   require normalize(text) succeeds
   claim normalize(normalize(text)) == normalize(text) by {
     same_stamps_same_output(normalize(text), text)
+  }
+}
+
+// Whatever the other list is, each wanted stamp is in just one of the two results, and no other
+// stamp is in either.
+pub proof fn have_and_offer_split_the_list(text: Str, other: List<Entry>) {
+  require read_list(text) succeeds
+
+  spec lacking = still_wanted(read_list(text), other, none)
+  spec on_offer = still_wanted(read_list(text), [], other)
+  claim every stamp: Stamp { not (asks_for(lacking, stamp) and asks_for(on_offer, stamp)) }
+  claim every stamp: Stamp {
+    asks_for(text, stamp) == (asks_for(lacking, stamp) or asks_for(on_offer, stamp))
   }
 }
 
