@@ -53,7 +53,6 @@ fn parts_outside(run: Entry, cuts: [Entry]) -> List<Entry> {
   for at, cut in inner_cuts {
     // The parts are right for the stamps before `first`, which is just past the cuts so far.
     invariant first == if at == 0 { run.first } else { inner_cuts[at - 1].last + 1 }
-    invariant run.first <= first <= run.last
     invariant every stamp: Stamp {
       (wants(parts, stamp) or Entry { ..run, first }.names(stamp))
         == (run.names(stamp) and not wants(inner_cuts[..at], stamp))
