@@ -36,12 +36,8 @@ None.
 - There is no option to rewrite a file in place, and README.md has to warn against `> FILE`.
 - A range of one stamp, such as `5-5`, is accepted as that stamp.
 - A list can't have comments or headings, since the output would lose them.
-- `-` as a file means standard input, for one list at most. A want list with no FILE counts as that
-  one. Asking for it twice exits with 2 before any list is read.
-- Every list is read alone and checked, even where it couldn't change the result: the want list,
-  then the `--have` lists, then the `--offer` lists. Only the first bad one is reported.
-- A rejection in a `--have` or `--offer` list begins with that list's name, quoted as a missing
-  file's is, with `"-"` for standard input.
-- An empty `--offer` list offers nothing, which isn't the same as giving no `--offer`.
+- A rejected list's name is quoted just as a missing file's is, so a quote, a backslash or a control
+  character in it is shown by its code.
+- Only `-` counts as asking for standard input. A name such as `/dev/stdin` is a file like any other.
 - A range costs the same however wide it is, and a million entries against a million take seconds.
 - If the text of `--help` can't be written, the exit code is 101. Code 3 is only for a list.

@@ -1,10 +1,13 @@
 # wantlist
 
 Rewrites a stamp collector's want list in its shortest standard form, without adding or losing a
-stamp or a variety.
+stamp or a variety. It can also strike off the stamps that you have, and match the list with a
+dealer's.
+
+    wantlist [--have FILE]... [--offer FILE]... [FILE]
 
 Build it with `stet release -o out/wantlist`. It reads the file that you name, or else standard
-input, and prints one line. It never changes the file. To save the result, use another name: after
+input, and prints one line. It never changes a file. To save the result, use another name: after
 `wantlist wants.txt > wants.txt`, the shell has emptied your list before it can be read.
 
     $ echo 'C3, c1; C2  14 12 - 13, 13a, 12b, 12a, 12c, 7, 7' | out/wantlist
@@ -14,9 +17,44 @@ input, and prints one line. It never changes the file. To save the result, use a
     $ echo '7, 15-12' | out/wantlist
     wantlist: line 1, column 4: "15-12": backward range: it ends before it starts
 
-It exits with 0 if it printed the list, 1 if the list is rejected, 2 for a wrong argument or a file
+It exits with 0 if it printed the list, 1 if a list is rejected, 2 for a wrong argument or a file
 that can't be read, and 3 if the list couldn't be written. A closed pipe, as with `| head`, ends it
 quietly with 141.
+
+## Striking off stamps, and matching an offer
+
+`--have FILE` strikes off every stamp that FILE names. `--offer FILE` keeps only the wanted stamps
+that FILE names. Together they give what you should buy.
+
+    $ echo '1-10, 12a-e, C1-6' > wants.txt
+    $ echo '5, 12c, C1-3, 99' > bought.txt
+    $ echo '4-6, 12, 12e, C3-9' > dealer.txt
+    $ out/wantlist --have bought.txt wants.txt
+    1-4,6-10,12a-b,12d-e,C4-6
+    $ out/wantlist --offer dealer.txt wants.txt
+    4-6,12e,C3-6
+    $ out/wantlist --have bought.txt --offer dealer.txt wants.txt
+    4,6,12e,C4-6
+
+To save the new want list after a purchase, write it to a new file, and replace the old one only if
+that worked. Never send the output straight to a list that's being read.
+
+    out/wantlist --have bought.txt wants.txt > wants.new && mv wants.new wants.txt
+
+- Either option may be repeated, and then a stamp in any of its lists counts. The options may come
+  in any order, before or after the want list.
+- Only the very same stamp counts: `12` or `1-100` says nothing about `12a`, nor `12a` about `12`.
+- An empty `--have` list strikes off nothing, and an empty `--offer` list offers nothing. If nothing
+  is left, the result is an empty line.
+- The other lists have the same notation as a want list. Each is read alone, and a file may be named
+  more than once.
+- `-` means standard input, for one list at most. A want list with no FILE counts as that one. Asking
+  for it twice is a wrong argument.
+- Every list is checked: the want list, then the `--have` lists, and then the `--offer` lists, each
+  in the order given. The first that can't be read or is rejected is reported, and you get no list.
+- A rejection in one of the other lists begins with its name, or with `"-"` for standard input:
+
+      wantlist: "bought.txt": line 2, column 4: "15-12": backward range: it ends before it starts
 
 ## What you can write
 
@@ -87,7 +125,7 @@ Proved, for every text:
 - A range with ambiguous ends is never called backward.
 - Normalizing it always ends, and never crashes, given enough memory.
 
-Proved, for every list that's accepted:
+Proved, for every list that's accepted, with no options:
 - The output is a list too, and names exactly the stamps that the input does.
 - A range names the plain numbers between its ends, or the varieties between them, and never both.
 - The output is in the standard spelling. Its entries are sorted, and no two of them overlap or
@@ -97,25 +135,37 @@ Proved, for every list that's accepted:
 - If it ends with a line break, then joining another accepted list to its end gives one that's
   accepted, and that names exactly the stamps that the two name between them.
 
+Proved of `--have` and `--offer`, for any lists that are accepted:
+- A stamp is in the result exactly when the want list names it, no `--have` list names it, and, if
+  there are `--offer` lists, one of them names it.
+- The results of `--have` and of `--offer` with the same list share no stamp, and between them name
+  exactly the want list's stamps.
+- The result is in the standard form. Working it out from the lists' entries always ends, and never
+  crashes, given enough memory.
+
 Proved of the command, once its arguments are accepted, unless it's ended early, as by a closed pipe:
-- It reads the file that you name, or else standard input, and nothing else.
-- If it can't read its input, it prints no list and exits with 2. Otherwise it normalizes all of it.
-- If that's rejected, it prints no list, reports that rejection and exits with 1. The message that
-  it makes of the rejection is all printable ASCII.
-- If it's accepted, it prints exactly the standard form and exits with 0, or else the printing
-  fails and it exits with 3.
+- It reads the want list, the `--have` lists and the `--offer` lists, in that order, each whole and
+  alone, and stops only at one that can't be read or is rejected. It reads nothing else, and changes
+  no file.
+- If a list can't be read, it prints no list and exits with 2.
+- If a list is rejected, it prints no list, reports that rejection and exits with 1. The message that
+  it makes of the rejection is all printable ASCII, apart from the list's name.
+- If all are accepted, it prints exactly the result and exits with 0, or else the printing fails and
+  it exits with 3.
 
 Only tested:
 - Which of the true reasons is given for an entry that has several problems.
 - That a position is the same in the text as it was typed.
 - That a byte-order mark is rejected unless it starts a line. The claims drop marks by the same steps
   as the code does.
-- What a rejection's message says, including how each character is shown and where a long entry is
-  cut, and its reaching standard error.
-- Which arguments are accepted, and exit codes 101 and 141.
+- What a rejection's message says, including how the list's name and each character are shown and
+  where a long entry is cut, and its reaching standard error.
+- Which arguments are accepted and how they're sorted into lists, including that standard input is
+  used just once, and exit codes 101 and 141.
+- That long lists and wide ranges take only seconds.
 
 The tests compare whole lists with a model that lists every stamp. They compare the entries that are
 read, or the whole rejection, with a second, plain reader: on every short text from three small
 alphabets, on 19,600 pairs of range ends, and with each ASCII character put anywhere in a sample
-list. Scripts run the built command on a list of two million entries, and with output that can't be
-written.
+list. Scripts run the built command on a list of two million entries, on a million entries against
+another million, and with output that can't be written.

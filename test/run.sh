@@ -39,6 +39,18 @@ diff /dev/null out
 expect_exit 2 "$PROGRAM" < folder
 diff /dev/null out
 
+# README.md's examples, and its way to save the new list, which keeps the old one after a rejection.
+echo '1-10, 12a-e, C1-6' > wants.txt
+echo '5, 12c, C1-3, 99' > bought.txt
+echo '4-6, 12, 12e, C3-9' > dealer.txt
+[ "$("$PROGRAM" --offer dealer.txt wants.txt)" = 4-6,12e,C3-6 ]
+[ "$("$PROGRAM" --have bought.txt --offer - wants.txt < dealer.txt)" = 4,6,12e,C4-6 ]
+save='"$PROGRAM" --have "$1" wants.txt > wants.new && mv wants.new wants.txt'
+expect_exit 1 sh -c "$save" sh ambiguous
+expect_exit 2 sh -c "$save" sh folder
+expect_exit 0 sh -c "$save" sh bought.txt
+echo '1-4,6-10,12a-b,12d-e,C4-6' | diff - wants.txt
+
 # The output is open only for reading. A short list is lost at the last flush, and a long one before.
 awk 'BEGIN { for (n = 0; n < 200000; n += 2) print n }' > long
 for list in in long; do
