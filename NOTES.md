@@ -1,15 +1,19 @@
 # Notes
 
 ## Open questions about the spec
-None.
+- What should `--width` do when one entry of the result is longer than the width, as `C100-200` is at
+  7? The ticket doesn't say. A longer line would break rule 12, a line break inside the entry would
+  change its stamps (rule 1), and smaller ranges wouldn't be the standard form, nor help a single
+  stamp. So for now I get no list, and exit code 2, since it's the width that has to change. The
+  message gives the longest entry and the width that it needs.
 
 ## Rules that must always hold
 1. A stamp is in the result exactly when my want list names it, no `--have` list names it, and, if
    there are `--offer` lists, one of them names it. No other stamp is added or lost.
 2. A range of plain numbers never takes in a variety, and a variety never brings in its plain stamp
    or another variety.
-3. Two lists that name the same stamps come out identical.
-4. Running the command on its own output changes nothing.
+3. Two lists that name the same stamps come out identical, at the same width.
+4. Running the command on its own output, at the same width, changes nothing.
 5. The output is sorted by prefix, number and suffix, and no way to write the list is shorter.
 6. A backward or ambiguous range is never guessed at. I'm told where it is, and get no list.
 7. A list with no-break spaces gets the same answer as that list with plain spaces, a rejection's
@@ -20,6 +24,8 @@ None.
 10. Whatever the other list is, the results of `--have` and of `--offer` with it share no stamp, and
     between them name exactly my want list's stamps.
 11. If any list is rejected or can't be read, I get no list.
+12. No line of the list is longer than the width that I gave.
+13. `--width` only puts line breaks in place of commas, and without it the list is one line.
 
 ## Other rules that a user would notice
 - Input is UTF-8. An entry that holds other bytes is rejected like any other bad entry, and
@@ -39,5 +45,6 @@ None.
 - A rejected list's name is quoted just as a missing file's is, so a quote, a backslash or a control
   character in it is shown by its code.
 - Only `-` counts as asking for standard input. A name such as `/dev/stdin` is a file like any other.
+- If several entries are equally long and too long for the width, the message quotes the first.
 - A range costs the same however wide it is, and a million entries against a million take seconds.
 - If the text of `--help` can't be written, the exit code is 101. Code 3 is only for a list.
