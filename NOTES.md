@@ -46,5 +46,6 @@
   character in it is shown by its code.
 - Only `-` counts as asking for standard input. A name such as `/dev/stdin` is a file like any other.
 - If several entries are equally long and too long for the width, the message quotes the first.
+- A width may have a plus sign or leading zeros, so `+12` and `012` are 12.
 - A range costs the same however wide it is, and a million entries against a million take seconds.
 - If the text of `--help` can't be written, the exit code is 101. Code 3 is only for a list.

@@ -1,14 +1,15 @@
 # wantlist
 
 Rewrites a stamp collector's want list in its shortest standard form, without adding or losing a
-stamp or a variety. It can also strike off the stamps that you have, and match the list with a
-dealer's.
+stamp or a variety. It can also strike off the stamps that you have, match the list with a
+dealer's, and fit it to a width.
 
-    wantlist [--have FILE]... [--offer FILE]... [FILE]
+    wantlist [--width N] [--have FILE]... [--offer FILE]... [FILE]
 
 Build it with `stet release -o out/wantlist`. It reads the file that you name, or else standard
-input, and prints one line. It never changes a file. To save the result, use another name: after
-`wantlist wants.txt > wants.txt`, the shell has emptied your list before it can be read.
+input, and prints one line unless you give a width. It never changes a file. To save the result, use
+another name: after `wantlist wants.txt > wants.txt`, the shell has emptied your list before it can
+be read.
 
     $ echo 'C3, c1; C2  14 12 - 13, 13a, 12b, 12a, 12c, 7, 7' | out/wantlist
     7,12-14,12a-c,13a,C1-3
@@ -17,9 +18,9 @@ input, and prints one line. It never changes a file. To save the result, use ano
     $ echo '7, 15-12' | out/wantlist
     wantlist: line 1, column 4: "15-12": backward range: it ends before it starts
 
-It exits with 0 if it printed the list, 1 if a list is rejected, 2 for a wrong argument or a file
-that can't be read, and 3 if the list couldn't be written. A closed pipe, as with `| head`, ends it
-quietly with 141.
+It exits with 0 if it printed the list, 1 if a list is rejected, 2 for a wrong argument, a width
+that's too narrow or a file that can't be read, and 3 if the list couldn't be written. A closed pipe,
+as with `| head`, ends it quietly with 141.
 
 ## Striking off stamps, and matching an offer
 
@@ -55,6 +56,26 @@ that worked. Never send the output straight to a list that's being read.
 - A rejection in one of the other lists begins with its name, or with `"-"` for standard input:
 
       wantlist: "bought.txt": line 2, column 4: "15-12": backward range: it ends before it starts
+
+## Fitting the list to a width
+
+`--width N` prints the list in lines of at most N characters, for an order form or a narrow card.
+
+    $ echo '7,12-14,12a-c,13a,C1-3' | out/wantlist --width 12
+    7,12-14
+    12a-c,13a
+    C1-3
+
+- Each line ends at the last comma that lets it fit. The line break takes that comma's place, and
+  isn't counted. The lines are still a want list, and without `--width` they become one line again.
+- N is a whole number from 1 to 1000. Any other value, or a second `--width`, is a wrong argument.
+- It may come anywhere among the arguments, and fits the list that `--have` and `--offer` leave.
+- Messages are never wrapped.
+- An entry is never broken, since its halves would name other stamps. If one is longer than N, you
+  get no list, and the exit code is 2. The message has the longest entry, and the width that it needs:
+
+      $ echo '7, 12-14, C100-200' | out/wantlist --width 4
+      wantlist: --width is too narrow: "C100-200" needs a width of 8
 
 ## What you can write
 
@@ -105,7 +126,8 @@ its code, such as `\x09` for a tab.
 2. Prefixes are in capitals. A range gives only its last number or suffix after the hyphen.
 3. Entries are sorted by their first stamp: by prefix (none, then alphabetically), then by number,
    then by suffix (none, then a to z). A variety doesn't split a range, so it's `12-14,13a`.
-4. Entries are separated by a comma alone. An empty list is an empty line.
+4. Entries are separated by a comma alone. An empty list is an empty line. With `--width`, a line
+   break takes the place of some commas.
 
 These rules also choose between forms that are equally short. A range wins over two stamps, so it's
 `1-2` and not `1,2`. A comma wins over the other separators, and a capital over a small letter.

@@ -1,7 +1,7 @@
-// wantlist [--have FILE]... [--offer FILE]... [FILE]
+// wantlist [--width N] [--have FILE]... [--offer FILE]... [FILE]
 //
-// Exits with 1 if a list is rejected, with 2 for a wrong argument or input that can't be read,
-// and with 3 if the list couldn't be written.
+// Exits with 1 if a list is rejected, with 2 for a wrong argument, a width that's too narrow or
+// input that can't be read, and with 3 if the list couldn't be written.
 import cli
 import io
 import system
@@ -10,6 +10,7 @@ import ./reading { Rejection, read_list }
 import ./spelling { list_text }
 import ./stamps { Entry, Stamp, is_standard, wants }
 import ./want_list
+import ./wrapping { TooNarrow, Width, wrap }
 
 const max_quoted_bytes = 60
 
@@ -19,9 +20,13 @@ const max_quoted_bytes = 60
 // Entries are stamps (12, C12, C12a) or ranges (C12-15, C12a-c), separated by commas, semicolons,
 // blanks or line breaks.
 //
-// The other lists have the same notation. If an option is repeated, a stamp in any of its lists
-// counts. Only one list can come from standard input, and no file is ever changed.
+// The other lists have the same notation. If --have or --offer is repeated, a stamp in any of its
+// lists counts. Only one list can come from standard input, and no file is ever changed.
+//
+// With --width, a line break takes the place of the last comma that fits. An entry is never broken,
+// so if one is longer than N, no list is printed.
 data Options {
+  width: Width?,                // print lines of at most N characters, from 1 to 1000
   have: List<cli.FileOrDash>,   // strike off the stamps that FILE names
   offer: List<cli.FileOrDash>,  // keep only the wanted stamps that FILE names
   file: cli.FileOrDash?,
@@ -30,7 +35,7 @@ data Options {
     "only one list can come from standard input, which is also where a want list with no FILE is read"
 
 Options is cli.Cli {
-  have as "--have FILE", offer as "--offer FILE", file as "FILE"
+  width as "--width N", have as "--have FILE", offer as "--offer FILE", file as "FILE"
 }
 
 // A rejection in a list other than the want list.
@@ -154,21 +159,32 @@ fn describe(rejection: Rejection) -> Text {
   // Nothing in it can be invisible, or pass for another character.
   claim is_printable_ascii(result)
 
-  quoted = rejection.entry.first_bytes(max_quoted_bytes)
-  var entry = ""
-  for char in quoted.chars {
-    invariant is_printable_ascii(entry)
-
-    entry.add(show_char(char))
-  }
-
-  if quoted.size < rejection.entry.size { entry.add("...") }
+  entry = show_entry(rejection.entry)
   "line {rejection.line}, column {rejection.column}: \"{entry}\": {rejection.problem.message}"
 }
 
 // The name is quoted as it is in an io.Error.
 fn describe_named(named: NamedRejection) -> Text {
   "{quoted_line(named.name)}: {describe(named.rejection)}"
+}
+
+fn describe_too_narrow(narrow: TooNarrow) -> Text {
+  "--width is too narrow: \"{show_entry(narrow.entry)}\" needs a width of {narrow.entry.size}"
+}
+
+fn show_entry(entry: Str) -> Text {
+  claim is_printable_ascii(result)
+
+  quoted = entry.first_bytes(max_quoted_bytes)
+  var shown = ""
+  for char in quoted.chars {
+    invariant is_printable_ascii(shown)
+
+    shown.add(show_char(char))
+  }
+
+  if quoted.size < entry.size { shown.add("...") }
+  shown
 }
 
 fn show_char(char: Char) -> Text {
@@ -207,9 +223,20 @@ fn main() -> u8 {
   claim never uses files except [io.reader_or_stdin, io.Reader.read_all]
   claim never uses Stdin except [io.reader_or_stdin, io.Reader.read_all]
 
-  // It prints exactly that answer, or else exits with 3 because the printing failed.
-  claim every answer(_) returned list {
-    (result == 0 and io.printed() == list.bytes) or result == 3
+  // It wraps that answer just if it's given a width, and then to that width.
+  claim after answer(given) returned list {
+    if given.width is some(width) { wrap(list, width) called } else { wrap never called }
+  }
+
+  claim wrap.calls.size <= 1
+
+  // It prints exactly that answer or its lines, or else exits with 3 because the printing failed.
+  claim every answer(given) returned list {
+    if given.width is none { (result == 0 and io.printed() == list.bytes) or result == 3 }
+  }
+
+  claim every wrap(_, _) returned lines {
+    (result == 0 and io.printed() == lines.bytes) or result == 3
   }
 
   claim if result == 3 { io.with_stdout failed _ }
@@ -218,19 +245,30 @@ fn main() -> u8 {
   claim if read_input failed _ { result == 2 and io.printed() == "".bytes }
   claim if read_list failed _ { result == 1 and io.printed() == "".bytes }
 
+  // Nor does it print anything if the width is too narrow, and it says why.
+  claim if wrap failed _ { result == 2 and io.printed() == "".bytes }
+  claim after wrap(_, _) failed TooNarrow(narrow) {
+    report_error(2, describe_too_narrow(narrow)) called
+  }
+
   // The rejection that stopped it is the one that's reported.
   claim after answer(_) failed Rejection(rejection) { report_error(1, describe(rejection)) called }
   claim after answer(_) failed NamedRejection(named) {
     report_error(1, describe_named(named)) called
   }
 
-  options = cli.read<Options>("wantlist") catch e { return cli.report(e) }
-  output = answer(options) catch e {
+  // Otherwise only the last --width would count, and an earlier one wouldn't even be checked.
+  options = cli.read<Options>("wantlist", reject_repeats: true) catch e { return cli.report(e) }
+  var output = answer(options) catch e {
     return match e {
       io.Error(error) => report_error(2, "{error}")
       Rejection(rejection) => report_error(1, describe(rejection))
       NamedRejection(named) => report_error(1, describe_named(named))
     }
+  }
+
+  if options.width is some(width) {
+    output = wrap(output, width) catch e { return report_error(2, describe_too_narrow(e)) }
   }
 
   io.with_stdout(add => add(output)) catch e {

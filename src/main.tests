@@ -321,3 +321,91 @@ test "--help describes both options" with scenarios {
     expect help.contains("--offer FILE") and help.contains("keep only the wanted stamps")
   })
 }
+
+test "--width ends each line at the last comma that lets it fit" with scenarios {
+  with_tool(() => {
+    input = "C3, c1; C2  14 12 - 13, 13a, 12b, 12a, 12c, 7, 7\n"
+    expect run_command("--width 12", input: input) == printed("7,12-14\n12a-c,13a\nC1-3")
+    expect run_command("--width 13", input: input) == printed("7,12-14,12a-c\n13a,C1-3")
+    expect run_command("--width 21", input: input) == printed("7,12-14,12a-c,13a\nC1-3")
+  })
+}
+
+test "a list that fits is one line, and an empty list is an empty line" with scenarios {
+  with_tool(() => {
+    expect run_command("--width 22", input: "7,12-14\n12a-c,13a\nC1-3\n")
+      == CommandResult { stdout: standard }
+    expect run_command("--width 1000", input: "\n") == printed("")
+    expect run_command("--width 1", input: "") == printed("")
+  })
+}
+
+test "--width may come anywhere, and fits the list that the other options leave" with scenarios {
+  with_tool(() => {
+    write_file("wants.txt", "1-10, 12a-e, C1-6\n")
+    write_file("bought.txt", "5, 12c, C1-3\n")
+    write_file("dealer.txt", "2-9, 12a-d, C3-9\n")
+    expect run_command("--have bought.txt wants.txt --width 10 --offer dealer.txt")
+      == printed("2-4,6-9\n12a-b,12d\nC4-6")
+
+    // Only the entries that are left have to fit.
+    expect run_command("--have wants.txt --width 2", input: "1-11, C1-7") == printed("11\nC7")
+  })
+}
+
+fn expect_width_refused(arguments: Str) {
+  outcome = run_command(arguments, input: "9-8\n")
+  expect outcome.exit_code == 2 and outcome.stdout == "" and outcome.stderr.contains("--width")
+}
+
+test "a width that isn't from 1 to 1000 is refused before any list is read" with scenarios {
+  with_tool(() => {
+    values = ["0", "1001", "-1", "1.5", "1e2", "0x10", "12a", "''", "-", "99999999999999999999", ""]
+    for value in values {
+      expect_width_refused("--width {value}")
+      expect_width_refused("x --width {value}")
+    }
+  })
+}
+
+test "a second --width is refused" with scenarios {
+  with_tool(() => {
+    expect_width_refused("--width 0 --width 12")
+    expect_width_refused("--width 12 --width 40")
+  })
+}
+
+test "a message is never wrapped, and a rejection comes before a narrow width" with scenarios {
+  with_tool(() => {
+    for width in [20, 1] {
+      expect run_command("--width {width}", input: "1, 3, 5\n7, 15-12\n")
+        == rejected("line 2, column 4: \"15-12\": {backward}")
+    }
+  })
+}
+
+fn too_narrow(shown: Str, needed: Int) -> CommandResult {
+  message = "--width is too narrow: \"{shown}\" needs a width of {needed}"
+  CommandResult { exit_code: 2, stderr: "wantlist: {message}\n" }
+}
+
+test "an entry that's longer than the width gives no list, but the width that it needs"
+    with scenarios {
+  with_tool(() => {
+    input = "1, 10-12, c100 - c200, E1"
+    expect run_command("--width 4", input: input) == too_narrow("C100-200", 8)
+    expect run_command("--width 7", input: input) == too_narrow("C100-200", 8)
+    expect run_command("--width 8", input: input) == printed("1,10-12\nC100-200\nE1")
+
+    prefix = "A".repeat(999)
+    expect run_command("--width 1000", input: "{prefix}1") == printed("{prefix}1")
+    expect run_command("--width 1000", input: "{prefix}10") == too_narrow("{prefix[..60]}...", 1001)
+  })
+}
+
+test "--help describes --width" with scenarios {
+  with_tool(() => {
+    help = run_command("--help").stdout
+    expect help.contains("--width N") and help.contains("lines of at most N characters")
+  })
+}
