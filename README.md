@@ -165,6 +165,14 @@ Proved of `--have` and `--offer`, for any lists that are accepted:
 - The result is in the standard form. Working it out from the lists' entries always ends, and never
   crashes, given enough memory.
 
+Proved of `--width`, for any result and any width:
+- No line is longer than the width, and no line could have taken another entry.
+- Nothing changes but that some commas become line breaks, and a result that fits is left as it is.
+- The lines are a list too, and name exactly the stamps that the result does. With no other option, a
+  second run at the same width changes nothing.
+- The width is refused exactly when an entry is longer than it.
+- Wrapping always ends, and never crashes, given enough memory.
+
 Proved of the command, once its arguments are accepted, unless it's ended early, as by a closed pipe:
 - It reads the want list, the `--have` lists and the `--offer` lists, in that order, each whole and
   alone, and stops only at one that can't be read or is rejected. It reads nothing else, and changes
@@ -172,8 +180,9 @@ Proved of the command, once its arguments are accepted, unless it's ended early,
 - If a list can't be read, it prints no list and exits with 2.
 - If a list is rejected, it prints no list, reports that rejection and exits with 1. The message that
   it makes of the rejection is all printable ASCII, apart from the list's name.
-- If all are accepted, it prints exactly the result and exits with 0, or else the printing fails and
-  it exits with 3.
+- If the width is too narrow, it prints no list, reports that and exits with 2.
+- Otherwise it prints exactly the result, wrapped only if you gave a width, and exits with 0, or else
+  the printing fails and it exits with 3.
 
 Only tested:
 - Which of the true reasons is given for an entry that has several problems.
@@ -182,6 +191,7 @@ Only tested:
   as the code does.
 - What a rejection's message says, including how the list's name and each character are shown and
   where a long entry is cut, and its reaching standard error.
+- That the message for a narrow width has the longest entry and its length.
 - Which arguments are accepted and how they're sorted into lists, including that standard input is
   used just once, and exit codes 101 and 141.
 - That long lists and wide ranges take only seconds.
@@ -189,5 +199,6 @@ Only tested:
 The tests compare whole lists with a model that lists every stamp. They compare the entries that are
 read, or the whole rejection, with a second, plain reader: on every short text from three small
 alphabets, on 19,600 pairs of range ends, and with each ASCII character put anywhere in a sample
-list. Scripts run the built command on a list of two million entries, on a million entries against
-another million, and with output that can't be written.
+list. They compare wrapped lines with a model that adds one entry at a time. Scripts run the built
+command on a list of two million entries, on a million entries against another million, on a million
+entries at three widths, and with output that can't be written.

@@ -8,6 +8,7 @@ import ./reading { Rejection, read_list }
 import ./runs { same_stamps_same_entries, standardize }
 import ./spelling { list_text, list_text_size }
 import ./stamps { Entry, Stamp, is_standard, same_stamps, wants }
+import ./wrapping { Width, is_one_line, list_text_is_one_line, wrap }
 import ./writing { write_list }
 
 // The wanted stamps that aren't owned and are on offer, as one line with its line break. `offered`
@@ -22,6 +23,7 @@ pub fn still_wanted(
   claim is_standard(read_list(result))
   claim result.bytes == list_text(read_list(result))
   claim is_want_list(result)
+  claim is_one_line(result) by { list_text_is_one_line(read_list(result)) }
   claim every stamp: Stamp {
     is_on_offer = if old offered is some(offer) { wants(offer, stamp) } else { true }
     asks_for(result, stamp)
@@ -64,6 +66,16 @@ pub proof fn second_run_changes_nothing(text: Str) {
   require normalize(text) succeeds
   claim normalize(normalize(text)) == normalize(text) by {
     same_stamps_same_output(normalize(text), text)
+  }
+}
+
+// A wrapped list normalizes to the line that it was made from, so it's wrapped the same way again.
+pub proof fn wrapped_list_reads_back(text: Str, width: Width) {
+  require normalize(text) succeeds, wrap(normalize(text), width) succeeds
+
+  spec lines = wrap(normalize(text), width)
+  claim normalize(lines) succeeds and normalize(lines) == normalize(text) by {
+    same_stamps_same_output(lines, text)
   }
 }
 

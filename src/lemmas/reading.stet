@@ -28,7 +28,7 @@ spec fn is_word(text: [u8]) -> Bool {
   text.size > 0 and every c in text { c < 128 and not separators.has(c) }
 }
 
-proof fn entry_is_word(entry: Entry) { claim is_word(entry_text(entry)) }
+pub proof fn entry_is_word(entry: Entry) { claim is_word(entry_text(entry)) }
 
 proof fn list_text_starts(list: [Entry]) {
   require list.size > 1
