@@ -177,11 +177,7 @@ fn show_entry(entry: Str) -> Text {
 
   quoted = entry.first_bytes(max_quoted_bytes)
   var shown = ""
-  for char in quoted.chars {
-    invariant is_printable_ascii(shown)
-
-    shown.add(show_char(char))
-  }
+  for char in quoted.chars { shown.add(show_char(char)) }
 
   if quoted.size < entry.size { shown.add("...") }
   shown

@@ -34,9 +34,7 @@ pub fn wrap(list: Str, width: Width) -> Text {
 
   var lines = "", start = 0
   while list.size - 1 - start > width {
-    invariant 0 <= start < list.size
     invariant only_commas_differ(list.bytes[..start], lines)
-    invariant start == 0 or lines[start - 1] == '\n'
     invariant every at in 0..start { has_break(lines, at, min(at + width + 1, start)) }
     decreases list.size - start
 

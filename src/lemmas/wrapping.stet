@@ -14,8 +14,10 @@ proof fn breaks_keep_stamps(list: [u8], lines: [u8]) {
   claim is_want_list(lines) == is_want_list(list)
   claim ask_for_same_stamps(lines, list)
 
+  // Cleaning up changes neither text.
   ascii_is_plain(list)
   ascii_is_plain(lines)
+
   prove every at: Int { is_gap(lines, at) == is_gap(list, at) } by { same_gap(list, lines, at) }
   prove every start: Int {
     every end: Int {
@@ -23,8 +25,6 @@ proof fn breaks_keep_stamps(list: [u8], lines: [u8]) {
         and if is_piece(list, start, end) { lines[start..end] == list[start..end] }
     }
   }
-
-  prove every entry: Entry { has_entry(lines, entry) == has_entry(list, entry) }
 }
 
 proof fn ascii_is_plain(text: [u8]) {
