@@ -134,15 +134,15 @@ These rules also choose between forms that are equally short. A range wins over 
 
 ## What's proved and what's tested
 
-The claims have their own definitions of "What you can write" (src/notation.stet), of the standard
-spelling (src/spelling.stet), of what an entry means (src/stamps.stet) and of what a rejection has to
-say (src/mistakes.stet). The proofs take those to say what this page does.
+The proofs check the code against formal versions of this page's rules: what you can write
+(src/notation.stet), the standard spelling (src/spelling.stet), what an entry means (src/stamps.stet)
+and what a rejection has to say (src/mistakes.stet). That those match this page isn't proved.
 
 Proved, for every text:
 - It's accepted exactly when it's a list in the notation above, however it's spaced or spelled.
 - Otherwise the rejection has the first bad entry, its line and column, and a reason that's true of
-  it. The position is in the text once its byte-order marks, no-break spaces and en dashes are
-  cleaned up.
+  it. The position is counted after byte-order marks are dropped, no-break spaces become spaces and
+  en dashes become hyphens.
 - With no-break spaces, it gets the same list or the same rejection as with plain spaces.
 - A range with ambiguous ends is never called backward.
 - Normalizing it always ends, and never crashes, given enough memory.
@@ -154,14 +154,14 @@ Proved, for every list that's accepted, with no options:
   could be joined.
 - Two lists that name the same stamps come out identical, and a second run changes nothing.
 - No list of the same stamps is shorter, apart from the final line break.
-- If it ends with a line break, then joining another accepted list to its end gives one that's
-  accepted, and that names exactly the stamps that the two name between them.
+- If the list ends with a line break, you can add another accepted list after it. The whole is
+  accepted, and names exactly the stamps of the two.
 
 Proved of `--have` and `--offer`, for any lists that are accepted:
 - A stamp is in the result exactly when the want list names it, no `--have` list names it, and, if
   there are `--offer` lists, one of them names it.
-- The results of `--have` and of `--offer` with the same list share no stamp, and between them name
-  exactly the want list's stamps.
+- `--have FILE` and `--offer FILE` split the want list in two: each wanted stamp is in just one of
+  their results, and no other stamp is in either.
 - The result is in the standard form. Working it out from the lists' entries always ends, and never
   crashes, given enough memory.
 
@@ -173,22 +173,25 @@ Proved of `--width`, for any result and any width:
 - The width is refused exactly when an entry is longer than it.
 - Wrapping always ends, and never crashes, given enough memory.
 
-Proved of the command, once its arguments are accepted, unless it's ended early, as by a closed pipe:
+Proved of the command, once its arguments are accepted, unless a closed pipe, a crash or the like
+ends it early:
 - It reads the want list, the `--have` lists and the `--offer` lists, in that order, each whole and
   alone, and stops only at one that can't be read or is rejected. It reads nothing else, and changes
   no file.
 - If a list can't be read, it prints no list and exits with 2.
-- If a list is rejected, it prints no list, reports that rejection and exits with 1. The message that
-  it makes of the rejection is all printable ASCII, apart from the list's name.
+- If a list is rejected, it prints no list, reports that rejection and exits with 1.
+- A rejection's message is all printable ASCII, apart from the list's name. This is proved only for
+  the want list, and not for a `--have` or `--offer` list.
 - If the width is too narrow, it prints no list, reports that and exits with 2.
-- Otherwise it prints exactly the result, wrapped only if you gave a width, and exits with 0, or else
-  the printing fails and it exits with 3.
+- Otherwise it prints exactly the result, wrapped only if you gave a width, and exits with 0. If the
+  printing fails, it exits with 3.
 
 Only tested:
 - Which of the true reasons is given for an entry that has several problems.
 - That a position is the same in the text as it was typed.
-- That a byte-order mark is rejected unless it starts a line. The claims drop marks by the same steps
-  as the code does.
+- That a byte-order mark is rejected unless it starts a line. The formal rules drop marks by the same
+  steps as the code, so they could share a mistake.
+- That the command doesn't crash while it reads its arguments and files, makes a message or prints.
 - What a rejection's message says, including how the list's name and each character are shown and
   where a long entry is cut, and its reaching standard error.
 - That the message for a narrow width has the longest entry and its length.
