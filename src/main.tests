@@ -409,3 +409,17 @@ test "--help describes --width" with scenarios {
     expect help.contains("--width N") and help.contains("lines of at most N characters")
   })
 }
+
+test "a rejection doesn't turn into an empty list in the next run of a pipe" with scenarios {
+  with_tool(() => {
+    write_file("bought.txt", "9-8\n")
+    first = run_command("--have bought.txt wants.txt")
+    expect first.exit_code == 1
+    expect run_command("--width 40", input: first.stdout) == no_input("standard input")
+  })
+}
+
+fn no_input(name: Str) -> CommandResult {
+  message = "no input: even an empty list needs a line break"
+  CommandResult { exit_code: 2, stderr: "wantlist: \"{name}\": {message}\n" }
+}

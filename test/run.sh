@@ -51,6 +51,13 @@ expect_exit 2 sh -c "$save" sh folder
 expect_exit 0 sh -c "$save" sh bought.txt
 echo '1-4,6-10,12a-b,12d-e,C4-6' | diff - wants.txt
 
+# The old list is also kept if the run that fails is earlier in a pipe.
+save='"$PROGRAM" --have "$1" wants.txt | "$PROGRAM" --width 40 > wants.new && mv wants.new wants.txt'
+expect_exit 2 sh -c "$save" sh ambiguous
+expect_text err 'no input'
+expect_exit 0 sh -c "$save" sh bought.txt
+echo '1-4,6-10,12a-b,12d-e,C4-6' | diff - wants.txt
+
 # The output is open only for reading. A short list is lost at the last flush, and a long one before.
 awk 'BEGIN { for (n = 0; n < 200000; n += 2) print n }' > long
 for list in in long; do
