@@ -64,6 +64,11 @@ fn load(file: cli.FileOrDash?) -> List<Entry> {
     any io.Reader.read_all(_, _) returned bytes { text.bytes == bytes.utf8_lossy() }
   }
 
+  // A run that fails prints nothing, and that never passes for a list in the next run of a pipe.
+  claim before read_list(_) {
+    if is_stdin(file) { has_read_something() }
+  }
+
   // The answer is the reader's, unless the input can't be read.
   claim read_input called
   claim (read_input failed _) == (fails io.Error)
@@ -71,6 +76,10 @@ fn load(file: cli.FileOrDash?) -> List<Entry> {
   claim every read_list(_) failed rejection { fails Rejection(failure) and failure == rejection }
 
   read_list(read_input(file))
+}
+
+spec fn has_read_something() -> Bool {
+  any io.Reader.read_all(_, _) returned bytes { bytes.size > 0 }
 }
 
 // The entries of all these lists. It stops at the first that can't be read or is rejected.
@@ -112,6 +121,9 @@ fn answer(options: Options) -> Text {
 
   claim succeeds == (load never failed _)
   claim if succeeds { load.calls.size == files.size }
+
+  // Nothing at all never passes for the want list, which is the first, wherever it comes from.
+  claim before read_list(_) { read_list called or has_read_something() }
 
   // A rejection is passed on as it is, with its list's name unless that's the want list.
   claim every load(file) failed failure {
