@@ -26,6 +26,7 @@
 11. If any list is rejected or can't be read, I get no list.
 12. No line of the list is longer than the width that I gave.
 13. `--width` only puts line breaks in place of commas, and without it the list is one line.
+14. If a run fails and prints nothing, a run that reads from it through standard input fails too.
 
 ## Other rules that a user would notice
 - Input is UTF-8. An entry that holds other bytes is rejected like any other bad entry, and
@@ -44,6 +45,8 @@
 - A list can't have comments or headings, since the output would lose them.
 - A rejected list's name is quoted just as a missing file's is, so a quote, a backslash or a control
   character in it is shown by its code.
+- A list that can't be read or is refused as incomplete is called by the name that I gave, or
+  `"standard input"` for `-` or no FILE.
 - Only `-` counts as asking for standard input. A name such as `/dev/stdin` is a file like any other.
 - If several entries are equally long and too long for the width, the message quotes the first.
 - A width may have a plus sign or leading zeros, so `+12` and `012` are 12.

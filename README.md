@@ -19,8 +19,8 @@ be read.
     wantlist: line 1, column 4: "15-12": backward range: it ends before it starts
 
 It exits with 0 if it printed the list, 1 if a list is rejected, 2 for a wrong argument, a width
-that's too narrow or a file that can't be read, and 3 if the list couldn't be written. A closed pipe,
-as with `| head`, ends it quietly with 141.
+that's too narrow or a list that can't be read or didn't arrive whole, and 3 if the list couldn't be
+written. A closed pipe, as with `| head`, ends it quietly with 141.
 
 ## Striking off stamps, and matching an offer
 
@@ -76,6 +76,20 @@ that worked. Never send the output straight to a list that's being read.
 
       $ echo '7, 12-14, C100-200' | out/wantlist --width 4
       wantlist: --width is too narrow: "C100-200" needs a width of 8
+
+## Input that didn't arrive whole
+
+Such input counts as a list that can't be read. You get exit code 2, no list, and a message that says
+which list it was. That comes at the list's turn in the usual order, ahead of any bad entry in it.
+
+**No input.** A want list that has no bytes at all is refused, wherever it comes from. So is a `--have`
+or `--offer` list from standard input. So if one run in a pipe fails and prints nothing, the next
+fails too, and this leaves wants.txt alone:
+
+    out/wantlist --have bought.txt wants.txt | out/wantlist --width 40 > wants.new && mv wants.new wants.txt
+
+One line break is an empty list, as is any other accepted text that names no stamp. So is a `--have`
+or `--offer` file with no bytes.
 
 ## What you can write
 

@@ -41,25 +41,55 @@ Options is cli.Cli {
 // A rejection in a list other than the want list.
 data NamedRejection { name: Text, rejection: Rejection }
 
+type Role = want_list | other_list
+
+// Input that was read without an error, but doesn't seem to have arrived whole.
+data Incomplete { name: Text, symptom: Symptom }
+
+table Symptom | message: Str {
+  no_input    | "no input: even an empty list needs a line break"
+}
+
 fn is_stdin(file: cli.FileOrDash?) -> Bool { file?.file() is none }
 
 // Bytes that aren't UTF-8 become U+FFFD, which no entry can hold, so they're rejected by position.
-fn read_input(file: cli.FileOrDash?) -> Text {
+fn read_input(file: cli.FileOrDash?, role: Role) -> Text {
   claim if succeeds { io.Reader.read_all returned _ }
 
-  // It only fails if the input can't be opened or read, and never because of its size.
-  claim if fails { io.reader_or_stdin failed _ or io.Reader.read_all failed _ }
+  // It only fails if the input can't be opened or read, or really has the symptom that's reported.
+  claim if fails {
+    io.reader_or_stdin failed _ or io.Reader.read_all failed _ or fails Incomplete
+  }
+
+  claim if fails Incomplete(incomplete) {
+    any io.Reader.read_all(_, _) returned bytes {
+      match incomplete.symptom {
+        :no_input => bytes.size == 0 and (role is :want_list or is_stdin(file))
+      }
+    }
+  }
+
+  // No input is too large.
   claim before io.Reader.read_all(_, max_bytes) { max_bytes == system.no_limit }
 
-  io.reader_or_stdin(file?.path()).read_all().utf8_lossy()
+  reader = io.reader_or_stdin(file?.path())
+  name = reader.name
+  bytes = reader.read_all()
+
+  // This is all that a failed run leaves, in a pipe or a file.
+  if bytes.is_empty() and (role is :want_list or is_stdin(file)) {
+    fail Incomplete { name, symptom: :no_input }
+  }
+
+  bytes.utf8_lossy()
 }
 
-fn load(file: cli.FileOrDash?) -> List<Entry> {
+fn load(file: cli.FileOrDash?, role: Role) -> List<Entry> {
   // It opens only this input, and all that's in it is read as one list.
   claim before io.reader_or_stdin(path) { path == file?.path() }
   claim io.reader_or_stdin.calls.size <= 1
   claim read_list.calls.size <= 1
-  claim after io.Reader.read_all(_, _) returned _ { read_list called }
+  claim after read_input(_, _) returned _ { read_list called }
   claim before read_list(text) {
     any io.Reader.read_all(_, _) returned bytes { text.bytes == bytes.utf8_lossy() }
   }
@@ -69,13 +99,13 @@ fn load(file: cli.FileOrDash?) -> List<Entry> {
     if is_stdin(file) { has_read_something() }
   }
 
-  // The answer is the reader's, unless the input can't be read.
-  claim read_input called
-  claim (read_input failed _) == (fails io.Error)
+  // The answer is the reader's, unless the input can't be read or is incomplete.
+  claim read_input(file, role) called
+  claim (read_input failed _) == (fails io.Error or fails Incomplete)
   claim every read_list(_) returned entries { succeeds and result == entries }
   claim every read_list(_) failed rejection { fails Rejection(failure) and failure == rejection }
 
-  read_list(read_input(file))
+  read_list(read_input(file, role))
 }
 
 spec fn has_read_something() -> Bool {
@@ -88,6 +118,7 @@ fn load_all(files: [cli.FileOrDash]) -> List<Entry> {
     load never failed _ and load.calls.size < files.size and file == files[load.calls.size]
   }
 
+  claim before load(_, role) { role is :other_list }
   claim succeeds == (load never failed _)
   claim if succeeds { load.calls.size == files.size }
   claim if succeeds {
@@ -102,7 +133,7 @@ fn load_all(files: [cli.FileOrDash]) -> List<Entry> {
   for file in files {
     invariant every stamp: Stamp { wants(entries, stamp) == is_named_in(load.calls, stamp) }
 
-    list = load(file) catch Rejection(rejection) {
+    list = load(file, :other_list) catch Rejection(rejection) {
       fail NamedRejection { name: file.text(), rejection }
     }
 
@@ -119,6 +150,7 @@ fn answer(options: Options) -> Text {
     load never failed _ and load.calls.size < files.size and file == files[load.calls.size]
   }
 
+  claim before load(_, role) { (role is :want_list) == (load never called) }
   claim succeeds == (load never failed _)
   claim if succeeds { load.calls.size == files.size }
 
@@ -157,7 +189,7 @@ fn answer(options: Options) -> Text {
     any read_list(text) returned _ { result == want_list.normalize(text) }
   }
 
-  wanted = load(options.file)
+  wanted = load(options.file, :want_list)
   owned = load_all(options.have)
   offered = load_all(options.offer)
   want_list.still_wanted(wanted, owned, if options.offer.is_empty() { none } else { offered })
@@ -178,6 +210,10 @@ fn describe(rejection: Rejection) -> Text {
 // The name is quoted as it is in an io.Error.
 fn describe_named(named: NamedRejection) -> Text {
   "{quoted_line(named.name)}: {describe(named.rejection)}"
+}
+
+fn describe_incomplete(incomplete: Incomplete) -> Text {
+  "{quoted_line(incomplete.name)}: {incomplete.symptom.message}"
 }
 
 fn describe_too_narrow(narrow: TooNarrow) -> Text {
@@ -270,6 +306,7 @@ fn main() -> u8 {
   var output = answer(options) catch e {
     return match e {
       io.Error(error) => report_error(2, "{error}")
+      Incomplete(incomplete) => report_error(2, describe_incomplete(incomplete))
       Rejection(rejection) => report_error(1, describe(rejection))
       NamedRejection(named) => report_error(1, describe_named(named))
     }

@@ -36,7 +36,9 @@ test "a comma always separates, and each entry stands alone" with scenarios {
 
 test "an empty list is an empty line" with scenarios {
   with_tool(() => {
-    expect run_command("", input: "") == CommandResult { stdout: "\n" }
+    for input in ["\n", "\r", " ", ",", "\u{feff}"] {
+      expect run_command("", input: input) == CommandResult { stdout: "\n" }
+    }
   })
 }
 
@@ -220,7 +222,7 @@ test "the widest range can be cut" with scenarios {
 test "an empty --have list strikes off nothing, and a full one leaves an empty line"
     with scenarios {
   with_tool(() => {
-    expect run_command("wants.txt --have -", input: "") == CommandResult { stdout: standard }
+    expect run_command("wants.txt --have -", input: "\n") == CommandResult { stdout: standard }
     expect run_command("wants.txt --have wants.txt") == printed("")
   })
 }
@@ -237,7 +239,7 @@ test "a rejection begins with its list's name, unless that's the want list" with
   with_tool(() => {
     write_file("bad", "1\n7, 15-12\n")
     message = "line 2, column 4: \"15-12\": {backward}"
-    expect run_command("--have wants.txt --have bad") == rejected("\"bad\": {message}")
+    expect run_command("--have wants.txt --have bad", input: "\n") == rejected("\"bad\": {message}")
     expect run_command("wants.txt --have -", input: "1\n7, 15-12") == rejected("\"-\": {message}")
     expect run_command("bad --have wants.txt") == rejected(message)
     expect run_command("bad --have x") == rejected(message)
@@ -249,9 +251,9 @@ test "a rejected list's name is quoted just as it would be if it were missing" w
   with_tool(() => {
     names = [("é 1", "é 1"), ("./a", "./a"), ("a\"b\\c\t\n", `a\x22b\x5cc\x09\x0a`)]
     for (name, shown) in names {
-      expect run_command("--have '{name}'") == missing(shown)
+      expect run_command("--have '{name}'", input: "\n") == missing(shown)
       write_file(name.trim_prefix("./"), "9-8")
-      expect run_command("--have '{name}'")
+      expect run_command("--have '{name}'", input: "\n")
         == rejected("\"{shown}\": line 1, column 1: \"9-8\": {backward}")
     }
   })
@@ -306,11 +308,11 @@ test "every list is checked, and the --have lists before the --offer lists" with
     write_file("bought.txt", "1\n7, 15-12\n")
     bad_purchase = rejected("\"bought.txt\": line 2, column 4: \"15-12\": {backward}")
     bad_offer = rejected("\"dealer.txt\": line 1, column 1: \"12a-13\": {sample(:mixed_kinds).1}")
-    expect run_command("--offer dealer.txt --have bought.txt", input: "") == bad_purchase
-    expect run_command("--offer x --have bought.txt --have y") == bad_purchase
-    expect run_command("--offer dealer.txt --have x --have bought.txt") == missing("x")
-    expect run_command("--offer wants.txt --offer dealer.txt --offer x") == bad_offer
-    expect run_command("--offer x --offer dealer.txt") == missing("x")
+    expect run_command("--offer dealer.txt --have bought.txt", input: "\n") == bad_purchase
+    expect run_command("--offer x --have bought.txt --have y", input: "\n") == bad_purchase
+    expect run_command("--offer dealer.txt --have x --have bought.txt", input: "\n") == missing("x")
+    expect run_command("--offer wants.txt --offer dealer.txt --offer x", input: "\n") == bad_offer
+    expect run_command("--offer x --offer dealer.txt", input: "\n") == missing("x")
   })
 }
 
@@ -336,7 +338,7 @@ test "a list that fits is one line, and an empty list is an empty line" with sce
     expect run_command("--width 22", input: "7,12-14\n12a-c,13a\nC1-3\n")
       == CommandResult { stdout: standard }
     expect run_command("--width 1000", input: "\n") == printed("")
-    expect run_command("--width 1", input: "") == printed("")
+    expect run_command("--width 1", input: "\n") == printed("")
   })
 }
 
@@ -422,4 +424,38 @@ test "a rejection doesn't turn into an empty list in the next run of a pipe" wit
 fn no_input(name: Str) -> CommandResult {
   message = "no input: even an empty list needs a line break"
   CommandResult { exit_code: 2, stderr: "wantlist: \"{name}\": {message}\n" }
+}
+
+test "no bytes are refused as a want list, or as any list from standard input" with scenarios {
+  with_tool(() => {
+    write_file("empty.txt", "")
+    expect run_command("empty.txt") == no_input("empty.txt")
+    for arguments in ["", "-", "--have - wants.txt", "--offer - wants.txt"] {
+      expect run_command(arguments, input: "") == no_input("standard input")
+    }
+  })
+}
+
+test "a --have file with no bytes is an empty list, and so is a piped line break" with scenarios {
+  with_tool(() => {
+    write_file("wants.txt", "1-10\n")
+    write_file("empty.txt", "")
+    expect run_command("--have empty.txt --have - wants.txt", input: "\n") == printed("1-10")
+    expect run_command("--offer - wants.txt", input: "\n") == printed("")
+  })
+}
+
+test "a list with no bytes is refused at its turn" with scenarios {
+  with_tool(() => {
+    write_file("dealer.txt", "12a-13\n")
+    write_file("bought.txt", "9-8\n")
+    expect run_command("--offer dealer.txt --have bought.txt") == no_input("standard input")
+    expect run_command("--offer dealer.txt --have - wants.txt") == no_input("standard input")
+    expect run_command("--have - x") == missing("x")
+    expect run_command("--offer - --have bought.txt wants.txt")
+      == rejected("\"bought.txt\": line 1, column 1: \"9-8\": {backward}")
+
+    write_file("wants.txt", "")
+    expect run_command("--have bought.txt wants.txt") == no_input("wants.txt")
+  })
 }
