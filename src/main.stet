@@ -10,7 +10,7 @@ import ./reading { Rejection, read_list }
 import ./spelling { list_text }
 import ./stamps { Entry, Stamp, is_standard, wants }
 import ./want_list
-import ./wrapping { TooNarrow, Width, wrap }
+import ./wrapping { TooNarrow, Width, fits, wrap }
 
 const max_quoted_bytes = 60
 
@@ -99,6 +99,13 @@ fn load(file: cli.FileOrDash?, role: Role) -> List<Entry> {
     if is_stdin(file) { has_read_something() }
   }
 
+  // Nor does text from a terminal, unless every line is too short to have been cut.
+  claim before read_list(_) {
+    if is_stdin(file) {
+      Terminal.is_terminal(:input) returned false or has_read_only_short_lines()
+    }
+  }
+
   // The answer is the reader's, unless the input can't be read or is incomplete.
   claim read_input(file, role) called
   claim (read_input failed _) == (fails io.Error or fails Incomplete)
@@ -110,6 +117,10 @@ fn load(file: cli.FileOrDash?, role: Role) -> List<Entry> {
 
 spec fn has_read_something() -> Bool {
   any io.Reader.read_all(_, _) returned bytes { bytes.size > 0 }
+}
+
+spec fn has_read_only_short_lines() -> Bool {
+  every io.Reader.read_all(_, _) returned bytes { fits(bytes, 4094) }
 }
 
 // The entries of all these lists. It stops at the first that can't be read or is rejected.
