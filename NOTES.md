@@ -1,6 +1,10 @@
 # Notes
 
 ## Open questions about the spec
+- Is it enough that rule 15 holds only for a line that's left as the terminal cut it? If I paste a
+  long line and press Backspace before Enter, 4,094 bytes arrive, just as if I had typed only those,
+  and I get a list. To catch that, the command would have to refuse shorter lines too, or take over
+  line editing from the terminal. For now README.md warns of it.
 - What should `--width` do when one entry of the result is longer than the width, as `C100-200` is at
   7? The ticket doesn't say. A longer line would break rule 12, a line break inside the entry would
   change its stamps (rule 1), and smaller ranges wouldn't be the standard form, nor help a single
@@ -27,6 +31,7 @@
 12. No line of the list is longer than the width that I gave.
 13. `--width` only puts line breaks in place of commas, and without it the list is one line.
 14. If a run fails and prints nothing, a run that reads from it through standard input fails too.
+15. A line that the terminal cut short never gives me a list.
 
 ## Other rules that a user would notice
 - Input is UTF-8. An entry that holds other bytes is rejected like any other bad entry, and
@@ -47,6 +52,8 @@
   character in it is shown by its code.
 - A list that can't be read or is refused as incomplete is called by the name that I gave, or
   `"standard input"` for `-` or no FILE.
+- For the limit of 4,095 bytes, only LF ends a line. A terminal normally turns CR into LF. One that's
+  set not to counts a CR as part of the line that it cuts, so the command does too (rule 15).
 - Only `-` counts as asking for standard input. A name such as `/dev/stdin` is a file like any other.
 - If several entries are equally long and too long for the width, the message quotes the first.
 - A width may have a plus sign or leading zeros, so `+12` and `012` are 12.

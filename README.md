@@ -91,6 +91,12 @@ fails too, and this leaves wants.txt alone:
 One line break is an empty list, as is any other accepted text that names no stamp. So is a `--have`
 or `--offer` file with no bytes.
 
+**A long line at the terminal.** A terminal passes on only the first 4,095 bytes of a line that you
+type or paste. So when standard input is a terminal, a list from it is refused if it has a line of
+4,095 bytes or more, not counting the line break. Use a file, or shorter lines, such as `--width`
+prints. Files and pipes take lines of any length. Don't erase from the end of such a line before you
+press Enter: it has been cut already, and would then pass for a shorter one.
+
 ## What you can write
 
 A **stamp** is an optional prefix, a number and an optional suffix, with no spaces: `12`, `C12a`.

@@ -14,6 +14,9 @@ import ./wrapping { TooNarrow, Width, fits, wrap }
 
 const max_quoted_bytes = 60
 
+// A terminal passes on this much of a line, and silently drops the rest.
+const terminal_line_bytes = 4095
+
 // Rewrites a stamp want list in its shortest standard form. Reads standard input if there's no
 // FILE.
 //
@@ -48,9 +51,26 @@ data Incomplete { name: Text, symptom: Symptom }
 
 table Symptom | message: Str {
   no_input    | "no input: even an empty list needs a line break"
+  long_line   | "the terminal may have cut a line of 4,095 bytes or more: use a file or shorter lines"
 }
 
 fn is_stdin(file: cli.FileOrDash?) -> Bool { file?.file() is none }
+
+// Only LF ends a line here. A terminal normally turns CR into LF, and one that passes a CR on has
+// counted it as part of the line.
+fn may_have_cut_line(typed: [u8]) -> Bool {
+  claim result == not has_only_short_lines(typed)
+
+  var start = 0
+  while typed.size - start >= terminal_line_bytes {
+    size = typed[start..start + terminal_line_bytes].find_last('\n') else return true
+    start += size + 1
+  }
+
+  false
+}
+
+spec fn has_only_short_lines(typed: [u8]) -> Bool { fits(typed, 4094) }
 
 // Bytes that aren't UTF-8 become U+FFFD, which no entry can hold, so they're rejected by position.
 fn read_input(file: cli.FileOrDash?, role: Role) -> Text {
@@ -65,6 +85,9 @@ fn read_input(file: cli.FileOrDash?, role: Role) -> Text {
     any io.Reader.read_all(_, _) returned bytes {
       match incomplete.symptom {
         :no_input => bytes.size == 0 and (role is :want_list or is_stdin(file))
+        :long_line => not has_only_short_lines(bytes)
+          and is_stdin(file)
+          and Terminal.is_terminal(:input) returned true
       }
     }
   }
@@ -79,6 +102,10 @@ fn read_input(file: cli.FileOrDash?, role: Role) -> Text {
   // This is all that a failed run leaves, in a pipe or a file.
   if bytes.is_empty() and (role is :want_list or is_stdin(file)) {
     fail Incomplete { name, symptom: :no_input }
+  }
+
+  if is_stdin(file) and Terminal.is_terminal(:input) and may_have_cut_line(bytes) {
+    fail Incomplete { name, symptom: :long_line }
   }
 
   bytes.utf8_lossy()
@@ -120,7 +147,7 @@ spec fn has_read_something() -> Bool {
 }
 
 spec fn has_read_only_short_lines() -> Bool {
-  every io.Reader.read_all(_, _) returned bytes { fits(bytes, 4094) }
+  every io.Reader.read_all(_, _) returned bytes { has_only_short_lines(bytes) }
 }
 
 // The entries of all these lists. It stops at the first that can't be read or is rejected.

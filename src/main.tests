@@ -459,3 +459,52 @@ test "a list with no bytes is refused at its turn" with scenarios {
     expect run_command("--have bought.txt wants.txt") == no_input("wants.txt")
   })
 }
+
+fn long_line(name: Str) -> CommandResult {
+  message = "the terminal may have cut a line of 4,095 bytes or more: use a file or shorter lines"
+  CommandResult { exit_code: 2, stderr: "wantlist: \"{name}\": {message}\n" }
+}
+
+// The simulated terminal never cuts a line. test/terminal.py tries a real one.
+fn paste(arguments: Str, input: [u8]) -> CommandResult {
+  run_command(arguments, input: input, has_terminal: true)
+}
+
+test "a line from a terminal is refused from 4,095 bytes on, wherever it is" with scenarios {
+  with_tool(() => {
+    for (earlier, later) in [("", ""), ("", "\n"), ("7\r", "\r\n7"), ("7\n".repeat(3000), "\n")] {
+      expect paste("", earlier + "7".pad_start(4094) + later) == printed("7")
+      expect paste("", earlier + "7".pad_start(4095) + later) == long_line("standard input")
+    }
+  })
+}
+
+test "a terminal's line is measured in bytes, as it arrived" with scenarios {
+  with_tool(() => {
+    expect paste("", "\u{feff}{"\u{a0}".repeat(2046)}\n") == long_line("standard input")
+    expect paste("", List.filled(4094, u8(0xff))).exit_code == 1
+  })
+}
+
+test "a long line from a terminal is refused at its turn, ahead of a bad entry" with scenarios {
+  with_tool(() => {
+    input = "9-8\n{"1,".repeat(3000)}\n"
+    for arguments in ["--have x", "wants.txt --have - --offer x", "wants.txt --offer -"] {
+      expect paste(arguments, input) == long_line("standard input")
+    }
+
+    expect paste("wants.txt --offer - --have x", input) == missing("x")
+  })
+}
+
+test "files and pipes take long lines, even at a terminal" with scenarios {
+  with_tool(() => {
+    line = "{"7,".repeat(3000)}8\n"
+    write_file("long", line)
+    expect paste("long --have -", "8\n") == printed("7")
+    expect paste("--offer long", "8-9\n") == printed("8")
+
+    process = start_command("", piped_input: line.bytes, has_terminal: true)
+    expect process.wait_for_exit(1m) == 0 and process.stdout() == "7-8\n"
+  })
+}
