@@ -58,6 +58,10 @@ expect_text err 'no input'
 expect_exit 0 sh -c "$save" sh bought.txt
 echo '1-4,6-10,12a-b,12d-e,C4-6' | diff - wants.txt
 
+# A pipe can only be read once, whatever it's called.
+echo 2 | expect_exit 2 "$PROGRAM" --have /dev/stdin
+expect_text err 'only one list can come from standard input'
+
 # The output is open only for reading. A short list is lost at the last flush, and a long one before.
 awk 'BEGIN { for (n = 0; n < 200000; n += 2) print n }' > long
 for list in in long; do
