@@ -276,6 +276,20 @@ test "asking for standard input twice is refused before any list is read" with s
   })
 }
 
+const stdin_names: List<Text> = ["-", "/dev/stdin", "/dev/fd/0"]
+
+test "no two lists can come from standard input, by any of its names" with scenarios {
+  with_tool(() => {
+    second = "{each("--have", "--offer")} {each(stdin_names)}"
+    expect_stdin_refused(second)
+    for name in stdin_names {
+      expect_stdin_refused("{name} {second}")
+      expect_stdin_refused("wants.txt --have {name} {second}")
+      expect_stdin_refused("wants.txt --offer {name} {second}")
+    }
+  })
+}
+
 test "--offer keeps the wanted stamps that any of its lists names" with scenarios {
   with_tool(() => {
     write_file("wants.txt", "1-20, 15a, C1-5\n")

@@ -62,6 +62,22 @@ echo '1-4,6-10,12a-b,12d-e,C4-6' | diff - wants.txt
 echo 2 | expect_exit 2 "$PROGRAM" --have /dev/stdin
 expect_text err 'only one list can come from standard input'
 
+# Each name for standard input works once, for any list, and refuses a pipe that has no bytes.
+echo 1-10 > ten
+for name in - /dev/stdin /dev/fd/0; do
+  [ "$(echo 5 | "$PROGRAM" "$name")" = 5 ]
+  [ "$(echo 5 | "$PROGRAM" --have "$name" ten)" = 1-4,6-10 ]
+  [ "$(echo 5 | "$PROGRAM" --offer "$name" ten)" = 5 ]
+  echo 9-8 | expect_exit 1 "$PROGRAM" --have "$name" ten
+  expect_text err "wantlist: \"$name\": line 1, column 1"
+
+  for arguments in "$name" "--have $name ten" "--offer $name ten"; do
+    true | expect_exit 2 "$PROGRAM" $arguments
+    expect_text err 'no input'
+    diff /dev/null out
+  done
+done
+
 # The output is open only for reading. A short list is lost at the last flush, and a long one before.
 awk 'BEGIN { for (n = 0; n < 200000; n += 2) print n }' > long
 for list in in long; do

@@ -38,6 +38,13 @@ expect_refused(paste(stamps + "\r" + CTRL_D))
 expect_refused(paste("1\r" + stamps + "\r2\r" + CTRL_D))
 expect_refused(paste(stamps + CTRL_D + CTRL_D))
 
+with open("wants.txt", "w") as wants:
+    wants.write("1-20000\n")
+for name in ["-", "/dev/stdin", "/dev/fd/0"]:
+    assert paste("5\r" + CTRL_D, name) == (0, "5\n", "")
+    for arguments in [[name], ["wants.txt", "--have", name], ["wants.txt", "--offer", name]]:
+        expect_refused(paste(stamps + "\r" + CTRL_D, *arguments))
+
 # Short lines arrive whole, unless the terminal doesn't take their CRs for line breaks.
 lines = stamps.replace(",", "\r") + "\n" + CTRL_D
 assert paste(lines) == (0, stamps + "\n", "")
