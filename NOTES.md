@@ -54,7 +54,8 @@
   `"standard input"` for `-` or no FILE.
 - For the limit of 4,095 bytes, only LF ends a line. A terminal normally turns CR into LF. One that's
   set not to counts a CR as part of the line that it cuts, so the command does too (rule 15).
-- Only `-` counts as asking for standard input. A name such as `/dev/stdin` is a file like any other.
+- `/dev/stdin` and `/dev/fd/0` are opened by name. So unlike `-`, they read a redirected file from its
+  start, and wait for another writer if a named pipe's has already gone.
 - If several entries are equally long and too long for the width, the message quotes the first.
 - A width may have a plus sign or leading zeros, so `+12` and `012` are 12.
 - A range costs the same however wide it is, and a million entries against a million take seconds.

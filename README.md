@@ -49,8 +49,9 @@ that worked. Never send the output straight to a list that's being read.
   is left, the result is an empty line.
 - The other lists have the same notation as a want list. Each is read alone, and a file may be named
   more than once.
-- `-` means standard input, for one list at most. A want list with no FILE counts as that one. Asking
-  for it twice is a wrong argument.
+- `-`, `/dev/stdin` and `/dev/fd/0` mean standard input, for one list at most. A want list with no FILE
+  counts as that one. Asking for it twice is a wrong argument. No other name for standard input is
+  recognized, so `/proc/self/fd/0` or `/dev/tty` counts as a file, here and in the refusals below.
 - Every list is checked: the want list, then the `--have` lists, and then the `--offer` lists, each
   in the order given. The first that can't be read or is rejected is reported, and you get no list.
 - A rejection in one of the other lists begins with its name, or with `"-"` for standard input:

@@ -54,7 +54,10 @@ table Symptom | message: Str {
   long_line   | "the terminal may have cut a line of 4,095 bytes or more: use a file or shorter lines"
 }
 
-fn is_stdin(file: cli.FileOrDash?) -> Bool { file?.file() is none }
+fn is_stdin(file: cli.FileOrDash?) -> Bool {
+  named = file?.file() else return true
+  named.text() is "/dev/stdin" | "/dev/fd/0"
+}
 
 // Only LF ends a line here. A terminal normally turns CR into LF, and one that passes a CR on has
 // counted it as part of the line.
