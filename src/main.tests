@@ -338,6 +338,10 @@ test "--help describes both options" with scenarios {
   })
 }
 
+test "--help doesn't say that - can be output" with scenarios {
+  with_tool(() => { expect not run_command("--help").stdout.contains("output") })
+}
+
 test "--width ends each line at the last comma that lets it fit" with scenarios {
   with_tool(() => {
     input = "C3, c1; C2  14 12 - 13, 13a, 12b, 12a, 12c, 7, 7\n"
