@@ -342,6 +342,19 @@ test "--help doesn't say that - can be output" with scenarios {
   with_tool(() => { expect not run_command("--help").stdout.contains("output") })
 }
 
+test "the help says just this of the options, with all that std/cli adds" with scenarios {
+  with_tool(() => {
+    outcome = run_command(each("--help", "-h"))
+    expect outcome.exit_code == 0 and outcome.stderr == ""
+    expect outcome.stdout.lines().filter(line => line.starts_with("  ")) == [
+      "  --width N     print lines of at most N characters, from 1 to 1000",
+      "  --have FILE   strike off the stamps that FILE names (- for standard input) (can be repeated)",
+      "  --offer FILE  keep only the wanted stamps that FILE names (- for standard input) (can be repeated)",
+      "  -h, --help",
+    ]
+  })
+}
+
 test "--width ends each line at the last comma that lets it fit" with scenarios {
   with_tool(() => {
     input = "C3, c1; C2  14 12 - 13, 13a, 12b, 12a, 12c, 7, 7\n"
