@@ -292,6 +292,18 @@ fn report_error(exit_code: u8, message: Str) -> u8 {
   io.report(exit_code, "wantlist: {system.unquoted_line(message)}")
 }
 
+// Prints the help, or what's wrong with the arguments, and returns the exit code.
+fn report_arguments(error: cli.Error) -> u8 {
+  if error.reason is not :help { return cli.report(error) }
+
+  // std/cli says "or output" of any FileOrDash, but ours are only read.
+  for line in error.help {
+    Console.print(line.replace("standard input or output", "standard input"))
+  }
+
+  0
+}
+
 fn main() -> u8 {
   // With good arguments, it works out one answer from them.
   claim cli.read<Options>(_, _, _, _, _) called
@@ -343,7 +355,10 @@ fn main() -> u8 {
   }
 
   // Otherwise only the last --width would count, and an earlier one wouldn't even be checked.
-  options = cli.read<Options>("wantlist", reject_repeats: true) catch e { return cli.report(e) }
+  options = cli.read<Options>("wantlist", reject_repeats: true, prints_help: false) catch e {
+    return report_arguments(e)
+  }
+
   var output = answer(options) catch e {
     return match e {
       io.Error(error) => report_error(2, "{error}")
