@@ -201,8 +201,7 @@ ends it early:
   no file.
 - If a list can't be read, it prints no list and exits with 2.
 - If a list is rejected, it prints no list, reports that rejection and exits with 1.
-- A rejection's message is all printable ASCII, apart from the list's name. This is proved only for
-  the want list, and not for a `--have` or `--offer` list.
+- A rejection's message is all printable ASCII, apart from the list's name, whichever list it's in.
 - If the width is too narrow, it prints no list, reports that and exits with 2.
 - Otherwise it prints exactly the result, wrapped only if you gave a width, and exits with 0. If the
   printing fails, it exits with 3.

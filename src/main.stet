@@ -250,6 +250,10 @@ fn describe(rejection: Rejection) -> Text {
 
 // The name is quoted as it is in an io.Error.
 fn describe_named(named: NamedRejection) -> Text {
+  // Only the name can have anything but printable ASCII.
+  spec name = named.name.quoted_for_log()
+  claim result.starts_with(name) and is_printable_ascii(result.bytes[name.size..])
+
   "{quoted_line(named.name)}: {describe(named.rejection)}"
 }
 

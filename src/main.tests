@@ -115,15 +115,27 @@ test "a message shows each character outside ASCII by its code point" with scena
   })
 }
 
+test "a --have or --offer list's entry is shown by its code points too" with scenarios {
+  with_tool(() => {
+    write_file("dealer.txt", "12a-13\n")
+    write_file("bought.txt", "1\n7, \u{421}12\n")
+    expected = not_a_stamp("\"bought.txt\": line 2, column 4", "<U+0421>12")
+    expect run_command("--offer dealer.txt --have bought.txt", input: "\n") == expected
+    expect run_command("--offer bought.txt", input: "\n") == expected
+  })
+}
+
 test "whatever bytes an entry holds, its message is one line of printable ASCII" (
   bytes: List<u8>,
   text: Text,
 ) with scenarios {
   with_tool(() => {
     write_file("pasted", concat(["#", text, bytes]))
-    outcome = run_command("pasted")
-    expect outcome.exit_code == 1 and outcome.stderr.ends_with("\n")
-    expect outcome.stderr.trim_suffix("\n").bytes.all(c => ' ' <= c <= '~')
+    for arguments in ["pasted", "wants.txt --have pasted", "wants.txt --offer pasted"] {
+      outcome = run_command(arguments)
+      expect outcome.exit_code == 1 and outcome.stderr.ends_with("\n")
+      expect outcome.stderr.trim_suffix("\n").bytes.all(c => ' ' <= c <= '~')
+    }
   })
 }
 
