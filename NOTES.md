@@ -5,11 +5,6 @@
   long line and press Backspace before Enter, 4,094 bytes arrive, just as if I had typed only those,
   and I get a list. To catch that, the command would have to refuse shorter lines too, or take over
   line editing from the terminal. For now README.md warns of it.
-- What should `--width` do when one entry of the result is longer than the width, as `C100-200` is at
-  7? The ticket doesn't say. A longer line would break rule 12, a line break inside the entry would
-  change its stamps (rule 1), and smaller ranges wouldn't be the standard form, nor help a single
-  stamp. So for now I get no list, and exit code 2, since it's the width that has to change. The
-  message gives the longest entry and the width that it needs.
 
 ## Rules that must always hold
 1. A stamp is in the result exactly when my want list names it, no `--have` list names it, and, if

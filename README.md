@@ -44,6 +44,8 @@ that worked. Never send the output straight to a list that's being read.
 
 - Either option may be repeated, and then a stamp in any of its lists counts. The options may come
   in any order, before or after the want list.
+- Each takes one file each time. In `--have b1.txt b2.txt`, or with a wildcard that matches those two,
+  b2.txt is the want list, and a piped list isn't read.
 - Only the very same stamp counts: `12` or `1-100` says nothing about `12a`, nor `12a` about `12`.
 - An empty `--have` list strikes off nothing, and an empty `--offer` list offers nothing. If nothing
   is left, the result is an empty line.
@@ -123,6 +125,12 @@ A no-break space (U+00A0) counts as a space everywhere. No other kind of space o
 One byte-order mark (U+FEFF) at the start of any line is ignored and takes no column, so you can
 join files that each end with a line break. A mark anywhere else is rejected.
 
+A last line needs no line break, so a file without one runs on into a file that's joined after it:
+`1-3` and `7` become `1-37`.
+
+A pasted table must hold catalog numbers alone. Quantities and face values, such as `x2` and `5c`, can
+pass for stamps, and a dash between tabs still makes a range.
+
 Anything else is **rejected**. You get the line and column where the first bad entry starts, and no
 list. These are the ranges that are rejected:
 
@@ -200,6 +208,9 @@ ends it early:
   alone, and stops only at one that can't be read or is rejected. It reads nothing else, and changes
   no file.
 - If a list can't be read, it prints no list and exits with 2.
+- It does the same, before it looks for a bad entry, if the want list or a list from standard input
+  has no bytes, or if a list from standard input at a terminal has 4,095 bytes in a row with no LF.
+  Nothing else is refused as not whole. Which names mean standard input is only tested.
 - If a list is rejected, it prints no list, reports that rejection and exits with 1.
 - A rejection's message is all printable ASCII, apart from the list's name, whichever list it's in.
 - If the width is too narrow, it prints no list, reports that and exits with 2.
@@ -214,6 +225,8 @@ Only tested:
 - That the command doesn't crash while it reads its arguments and files, makes a message or prints.
 - What a rejection's message says, including how the list's name and each character are shown and
   where a long entry is cut, and its reaching standard error.
+- That a line which a real terminal cut short is long enough to be refused, as it is on Linux.
+- What the help says, and the messages for input that didn't arrive whole.
 - That the message for a narrow width has the longest entry and its length.
 - Which arguments are accepted and how they're sorted into lists, including that standard input is
   used just once, and exit codes 101 and 141.
@@ -224,4 +237,5 @@ read, or the whole rejection, with a second, plain reader: on every short text f
 alphabets, on 19,600 pairs of range ends, and with each ASCII character put anywhere in a sample
 list. They compare wrapped lines with a model that adds one entry at a time. Scripts run the built
 command on a list of two million entries, on a million entries against another million, on a million
-entries at three widths, and with output that can't be written.
+entries at three widths, in pipes, and with output that can't be written. One script, which needs
+Python 3, pastes lists at a real terminal.

@@ -1,7 +1,7 @@
 // wantlist [--width N] [--have FILE]... [--offer FILE]... [FILE]
 //
 // Exits with 1 if a list is rejected, with 2 for a wrong argument, a width that's too narrow or
-// input that can't be read, and with 3 if the list couldn't be written.
+// input that can't be read or didn't arrive whole, and with 3 if the list couldn't be written.
 import cli
 import io
 import system
@@ -102,7 +102,7 @@ fn read_input(file: cli.FileOrDash?, role: Role) -> Text {
   name = reader.name
   bytes = reader.read_all()
 
-  // This is all that a failed run leaves, in a pipe or a file.
+  // A failed run leaves no bytes in a pipe or a file, where an empty list has its line break.
   if bytes.is_empty() and (role is :want_list or is_stdin(file)) {
     fail Incomplete { name, symptom: :no_input }
   }
@@ -129,7 +129,7 @@ fn load(file: cli.FileOrDash?, role: Role) -> List<Entry> {
     if is_stdin(file) { has_read_something() }
   }
 
-  // Nor does text from a terminal, unless every line is too short to have been cut.
+  // Text from a terminal only passes for a list if every line is too short to have been cut.
   claim before read_list(_) {
     if is_stdin(file) {
       Terminal.is_terminal(:input) returned false or has_read_only_short_lines()
