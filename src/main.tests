@@ -21,6 +21,13 @@ test "a list is read from a file or from standard input" with scenarios {
   })
 }
 
+test "every way to spell an entry comes out in the standard one" with scenarios {
+  with_tool(() => {
+    expect run_command("", input: "E1 5-5, C12a-C12c, c12d-12e; 14 13a 12-13, ce1 B2\n")
+      == printed("5,12-14,13a,B2,C12a-e,CE1,E1")
+  })
+}
+
 test "wanting 12a and 13 never makes a range" with scenarios {
   with_tool(() => {
     expect run_command("", input: "13 12a") == CommandResult { stdout: "12a,13\n" }
@@ -48,6 +55,20 @@ test "a bad range is reported with its position, and no list is printed" with sc
       == rejected(`line 2, column 4: "15-12": backward range: it ends before it starts`)
     expect run_command("", input: "7, C1-E5")
       == rejected(`line 1, column 4: "C1-E5": ambiguous range: its ends have different prefixes`)
+  })
+}
+
+test "only the first bad entry is reported" with scenarios {
+  with_tool(() => {
+    expect run_command("", input: "7 12A 9-8\n")
+      == rejected(`line 1, column 3: "12A": a suffix is one lower-case letter`)
+  })
+}
+
+test "a range that's both ambiguous and backward is called ambiguous" with scenarios {
+  with_tool(() => {
+    expect run_command("", input: "1\r\n2\r7, 14c-12a\n")
+      == rejected("line 3, column 4: \"14c-12a\": {sample(:mixed_varieties).1}")
   })
 }
 
@@ -142,7 +163,7 @@ test "whatever bytes an entry holds, its message is one line of printable ASCII"
 test "a message shows only the start of a long entry" with scenarios {
   with_tool(() => {
     quoted = "\"{"0".repeat(60)}...\""
-    expect run_command("", input: "0".repeat(61))
+    expect run_command("", input: "0".repeat(61) + each("", "\n"))
       == rejected("line 1, column 1: {quoted}: a number can't begin with 0")
     expect run_command("", input: "0".repeat(60)).stderr.contains("\"{"0".repeat(60)}\"")
 
@@ -244,6 +265,14 @@ test "each --have list is read alone, and may be named again" with scenarios {
     write_file("a", "1")
     write_file("b", "2")
     expect run_command("--have a --have b --have a", input: "1-3 12") == printed("3,12")
+  })
+}
+
+test "an option takes one file, so a second one is the want list" with scenarios {
+  with_tool(() => {
+    write_file("b1.txt", "2, 3\n")
+    write_file("b2.txt", "3, 4, 99\n")
+    expect run_command("--have b1.txt b2.txt", input: "1-10\n") == printed("4,99")
   })
 }
 
@@ -398,8 +427,8 @@ test "--width may come anywhere, and fits the list that the other options leave"
   })
 }
 
-fn expect_width_refused(arguments: Str) {
-  outcome = run_command(arguments, input: "9-8\n")
+fn expect_width_refused(arguments: Str, input: Str = "9-8\n") {
+  outcome = run_command(arguments, input: input)
   expect outcome.exit_code == 2 and outcome.stdout == "" and outcome.stderr.contains("--width")
 }
 
@@ -413,10 +442,18 @@ test "a width that isn't from 1 to 1000 is refused before any list is read" with
   })
 }
 
+test "a width may have leading zeros or a plus sign" with scenarios {
+  with_tool(() => {
+    expect run_command("--width {each("012", "+12")}", input: "1 3 5 7 9 11 13\n")
+      == printed("1,3,5,7,9,11\n13")
+  })
+}
+
 test "a second --width is refused" with scenarios {
   with_tool(() => {
     expect_width_refused("--width 0 --width 12")
     expect_width_refused("--width 12 --width 40")
+    expect_width_refused("--width 12 --width 40", input: "1-3\n")
   })
 }
 
@@ -445,6 +482,13 @@ test "an entry that's longer than the width gives no list, but the width that it
     prefix = "A".repeat(999)
     expect run_command("--width 1000", input: "{prefix}1") == printed("{prefix}1")
     expect run_command("--width 1000", input: "{prefix}10") == too_narrow("{prefix[..60]}...", 1001)
+  })
+}
+
+test "of the longest entries, a narrow width is told of the first in the result" with scenarios {
+  with_tool(() => {
+    expect run_command("--width 4", input: "200-202, 1, 10-12, 100-102\n")
+      == too_narrow("100-102", 7)
   })
 }
 
