@@ -308,7 +308,7 @@ fn report_arguments(error: cli.Error) -> u8 {
   0
 }
 
-fn main() -> u8 {
+pub fn main() -> u8 {
   // With good arguments, it works out one answer from them.
   claim cli.read<Options>(_, _, _, _, _) called
   claim after cli.read<Options>(_, _, _, _, _) returned _ { answer called }

@@ -1,23 +1,15 @@
 // These tests run the real main on a simulated machine.
 import server/scenarios { CommandResult, read_file, run_command, start_command, write_file }
+import ./command {
+  backward, long_line, messy, missing, no_input, printed, rejected, standard, too_narrow, with_tool,
+}
 import ./reading { Problem }
-
-const messy = "C3, c1; C2\n14 12 - 13, 13a\n12b, 12a, 12c, 7, 7\n"
-const standard = "7,12-14,12a-c,13a,C1-3\n"
-
-fn with_tool(scene: fn()) {
-  scenarios.run(main, autostart: false, files: [("wants.txt", messy)], scene)
-}
-
-fn rejected(message: Str) -> CommandResult {
-  CommandResult { exit_code: 1, stderr: "wantlist: {message}\n" }
-}
 
 test "a list is read from a file or from standard input" with scenarios {
   with_tool(() => {
-    expect run_command("wants.txt") == CommandResult { stdout: standard }
-    expect run_command("", input: messy) == CommandResult { stdout: standard }
-    expect run_command("-", input: standard) == CommandResult { stdout: standard }
+    expect run_command("wants.txt") == printed(standard)
+    expect run_command("", input: messy) == printed(standard)
+    expect run_command("-", input: "{standard}\n") == printed(standard)
   })
 }
 
@@ -30,21 +22,21 @@ test "every way to spell an entry comes out in the standard one" with scenarios 
 
 test "wanting 12a and 13 never makes a range" with scenarios {
   with_tool(() => {
-    expect run_command("", input: "13 12a") == CommandResult { stdout: "12a,13\n" }
-    expect run_command("", input: "11 12a 13") == CommandResult { stdout: "11,12a,13\n" }
+    expect run_command("", input: "13 12a") == printed("12a,13")
+    expect run_command("", input: "11 12a 13") == printed("11,12a,13")
   })
 }
 
 test "a comma always separates, and each entry stands alone" with scenarios {
   with_tool(() => {
-    expect run_command("", input: "1-1,200 C1, 2\n") == CommandResult { stdout: "1-2,200,C1\n" }
+    expect run_command("", input: "1-1,200 C1, 2\n") == printed("1-2,200,C1")
   })
 }
 
 test "an empty list is an empty line" with scenarios {
   with_tool(() => {
     for input in ["\n", "\r", " ", ",", "\u{feff}"] {
-      expect run_command("", input: input) == CommandResult { stdout: "\n" }
+      expect run_command("", input: input) == printed("")
     }
   })
 }
@@ -52,7 +44,7 @@ test "an empty list is an empty line" with scenarios {
 test "a bad range is reported with its position, and no list is printed" with scenarios {
   with_tool(() => {
     expect run_command("", input: "1, 2\n5, 15-12\n")
-      == rejected(`line 2, column 4: "15-12": backward range: it ends before it starts`)
+      == rejected("line 2, column 4: \"15-12\": {backward}")
     expect run_command("", input: "7, C1-E5")
       == rejected(`line 1, column 4: "C1-E5": ambiguous range: its ends have different prefixes`)
   })
@@ -74,21 +66,21 @@ test "a range that's both ambiguous and backward is called ambiguous" with scena
 
 test "a no-break space counts as a space, and is shown as one" with scenarios {
   with_tool(() => {
-    expect run_command("", input: "12\u{a0}-\u{a0}14") == CommandResult { stdout: "12-14\n" }
+    expect run_command("", input: "12\u{a0}-\u{a0}14") == printed("12-14")
     expect run_command("", input: "12,\u{a0}13,\u{a0}14\u{a0}C1\u{a0}-\u{a0}3\n")
-      == CommandResult { stdout: "12-14,C1-3\n" }
+      == printed("12-14,C1-3")
     expect run_command("", input: "1\u{a0}2\u{a0}9\u{a0}-\u{a0}8\n")
-      == rejected(`line 1, column 5: "9 - 8": backward range: it ends before it starts`)
+      == rejected("line 1, column 5: \"9 - 8\": {backward}")
   })
 }
 
 test "joined files may each begin with a byte-order mark, which takes no column" with scenarios {
   with_tool(() => {
-    expect run_command("", input: "\u{feff}1-3\n\u{feff}4\n") == CommandResult { stdout: "1-4\n" }
+    expect run_command("", input: "\u{feff}1-3\n\u{feff}4\n") == printed("1-4")
     write_file("joined.txt", "\u{feff}1-3\r\n\u{feff}4, 12a\r\n")
-    expect run_command("joined.txt") == CommandResult { stdout: "1-4,12a\n" }
+    expect run_command("joined.txt") == printed("1-4,12a")
     expect run_command("", input: "1\n\u{feff}7 9-8\n")
-      == rejected(`line 2, column 3: "9-8": backward range: it ends before it starts`)
+      == rejected("line 2, column 3: \"9-8\": {backward}")
   })
 }
 
@@ -98,7 +90,7 @@ table sample(problem: Problem) -> (Str, Str) {
   :bad_suffix      => ("12A", "a suffix is one lower-case letter")
   :leading_zero    => ("012", "a number can't begin with 0")
   :too_large       => ("9223372036854775808", "a number can't be above 9223372036854775807")
-  :backward        => ("12c - a", "backward range: it ends before it starts")
+  :backward        => ("12c - a", backward)
   :open_ended      => ("12-", "ambiguous range: one of its ends is missing")
   :extra_dash      => ("1-3-5", "ambiguous range: it has more than one dash")
   :mixed_prefixes  => ("1-C5", "ambiguous range: its ends have different prefixes")
@@ -198,17 +190,14 @@ test "bytes that aren't text are rejected, and control characters are escaped" w
 
 test "a missing file or a wrong argument exits with 2" with scenarios {
   with_tool(() => {
-    expect run_command("x")
-      == CommandResult { exit_code: 2, stderr: "wantlist: \"x\": no such file or folder\n" }
+    expect run_command("x") == missing("x")
     expect run_command("wants.txt wants.txt").exit_code == 2
     expect run_command("--help").stdout.contains("usage")
   })
 }
 
 test "a file's name is shown as it is" with scenarios {
-  with_tool(() => {
-    expect run_command("é").stderr == "wantlist: \"é\": no such file or folder\n"
-  })
+  with_tool(() => { expect run_command("é") == missing("é") })
 }
 
 test "a reader that goes away ends the tool with 141" with scenarios {
@@ -218,14 +207,6 @@ test "a reader that goes away ends the tool with 141" with scenarios {
     expect process.wait_for_exit(1m) == 141
   })
 }
-
-fn printed(list: Str) -> CommandResult { CommandResult { stdout: "{list}\n" } }
-
-fn missing(name: Str) -> CommandResult {
-  CommandResult { exit_code: 2, stderr: "wantlist: \"{name}\": no such file or folder\n" }
-}
-
-const backward = "backward range: it ends before it starts"
 
 test "--have strikes off the stamps that its list names, and changes no file" with scenarios {
   with_tool(() => {
@@ -255,7 +236,7 @@ test "the widest range can be cut" with scenarios {
 test "an empty --have list strikes off nothing, and a full one leaves an empty line"
     with scenarios {
   with_tool(() => {
-    expect run_command("wants.txt --have -", input: "\n") == CommandResult { stdout: standard }
+    expect run_command("wants.txt --have -", input: "\n") == printed(standard)
     expect run_command("wants.txt --have wants.txt") == printed("")
   })
 }
@@ -407,8 +388,7 @@ test "--width ends each line at the last comma that lets it fit" with scenarios 
 
 test "a list that fits is one line, and an empty list is an empty line" with scenarios {
   with_tool(() => {
-    expect run_command("--width 22", input: "7,12-14\n12a-c,13a\nC1-3\n")
-      == CommandResult { stdout: standard }
+    expect run_command("--width 22", input: "7,12-14\n12a-c,13a\nC1-3\n") == printed(standard)
     expect run_command("--width 1000", input: "\n") == printed("")
     expect run_command("--width 1", input: "\n") == printed("")
   })
@@ -466,11 +446,6 @@ test "a message is never wrapped, and a rejection comes before a narrow width" w
   })
 }
 
-fn too_narrow(shown: Str, needed: Int) -> CommandResult {
-  message = "--width is too narrow: \"{shown}\" needs a width of {needed}"
-  CommandResult { exit_code: 2, stderr: "wantlist: {message}\n" }
-}
-
 test "an entry that's longer than the width gives no list, but the width that it needs"
     with scenarios {
   with_tool(() => {
@@ -508,11 +483,6 @@ test "a rejection doesn't turn into an empty list in the next run of a pipe" wit
   })
 }
 
-fn no_input(name: Str) -> CommandResult {
-  message = "no input: even an empty list needs a line break"
-  CommandResult { exit_code: 2, stderr: "wantlist: \"{name}\": {message}\n" }
-}
-
 test "no bytes are refused as a want list, or as any list from standard input" with scenarios {
   with_tool(() => {
     write_file("empty.txt", "")
@@ -545,11 +515,6 @@ test "a list with no bytes is refused at its turn" with scenarios {
     write_file("wants.txt", "")
     expect run_command("--have bought.txt wants.txt") == no_input("wants.txt")
   })
-}
-
-fn long_line(name: Str) -> CommandResult {
-  message = "the terminal may have cut a line of 4,095 bytes or more: use a file or shorter lines"
-  CommandResult { exit_code: 2, stderr: "wantlist: \"{name}\": {message}\n" }
 }
 
 // The simulated terminal never cuts a line. test/terminal.py tries a real one.
