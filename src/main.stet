@@ -5,17 +5,17 @@
 import cli
 import io
 import system
+import ./input {
+  Incomplete, Role, has_read_only_short_lines, has_read_something, is_stdin, read_input,
+}
 import ./notation { asks_for }
 import ./reading { Rejection, read_list }
 import ./spelling { list_text }
 import ./stamps { Entry, Stamp, is_standard, wants }
 import ./want_list
-import ./wrapping { TooNarrow, Width, fits, wrap }
+import ./wrapping { TooNarrow, Width, wrap }
 
 const max_quoted_bytes = 60
-
-// A terminal passes on this much of a line, and silently drops the rest.
-const terminal_line_bytes = 4095
 
 // Rewrites a stamp want list in its shortest standard form. Reads standard input if there's no
 // FILE.
@@ -43,76 +43,6 @@ Options is cli.Cli {
 
 // A rejection in a list other than the want list.
 data NamedRejection { name: Text, rejection: Rejection }
-
-type Role = want_list | other_list
-
-// Input that was read without an error, but doesn't seem to have arrived whole.
-data Incomplete { name: Text, symptom: Symptom }
-
-table Symptom | message: Str {
-  no_input    | "no input: even an empty list needs a line break"
-  long_line   | "the terminal may have cut a line of 4,095 bytes or more: use a file or shorter lines"
-}
-
-fn is_stdin(file: cli.FileOrDash?) -> Bool {
-  named = file?.file() else return true
-  named.text() is "/dev/stdin" | "/dev/fd/0"
-}
-
-// Only LF ends a line here. A terminal normally turns CR into LF, and one that passes a CR on has
-// counted it as part of the line.
-fn may_have_cut_line(typed: [u8]) -> Bool {
-  claim result == not has_only_short_lines(typed)
-
-  var start = 0
-  while typed.size - start >= terminal_line_bytes {
-    size = typed[start..start + terminal_line_bytes].find_last('\n') else return true
-    start += size + 1
-  }
-
-  false
-}
-
-spec fn has_only_short_lines(typed: [u8]) -> Bool { fits(typed, 4094) }
-
-// Bytes that aren't UTF-8 become U+FFFD, which no entry can hold, so they're rejected by position.
-fn read_input(file: cli.FileOrDash?, role: Role) -> Text {
-  claim if succeeds { io.Reader.read_all returned _ }
-
-  // It only fails if the input can't be opened or read, or really has the symptom that's reported.
-  claim if fails {
-    io.reader_or_stdin failed _ or io.Reader.read_all failed _ or fails Incomplete
-  }
-
-  claim if fails Incomplete(incomplete) {
-    any io.Reader.read_all(_, _) returned bytes {
-      match incomplete.symptom {
-        :no_input => bytes.size == 0 and (role is :want_list or is_stdin(file))
-        :long_line => not has_only_short_lines(bytes)
-          and is_stdin(file)
-          and Terminal.is_terminal(:input) returned true
-      }
-    }
-  }
-
-  // No input is too large.
-  claim before io.Reader.read_all(_, max_bytes) { max_bytes == system.no_limit }
-
-  reader = io.reader_or_stdin(file?.path())
-  name = reader.name
-  bytes = reader.read_all()
-
-  // A failed run leaves no bytes in a pipe or a file, where an empty list has its line break.
-  if bytes.is_empty() and (role is :want_list or is_stdin(file)) {
-    fail Incomplete { name, symptom: :no_input }
-  }
-
-  if is_stdin(file) and Terminal.is_terminal(:input) and may_have_cut_line(bytes) {
-    fail Incomplete { name, symptom: :long_line }
-  }
-
-  bytes.utf8_lossy()
-}
 
 fn load(file: cli.FileOrDash?, role: Role) -> List<Entry> {
   // It opens only this input, and all that's in it is read as one list.
@@ -143,14 +73,6 @@ fn load(file: cli.FileOrDash?, role: Role) -> List<Entry> {
   claim every read_list(_) failed rejection { fails Rejection(failure) and failure == rejection }
 
   read_list(read_input(file, role))
-}
-
-spec fn has_read_something() -> Bool {
-  any io.Reader.read_all(_, _) returned bytes { bytes.size > 0 }
-}
-
-spec fn has_read_only_short_lines() -> Bool {
-  every io.Reader.read_all(_, _) returned bytes { has_only_short_lines(bytes) }
 }
 
 // The entries of all these lists. It stops at the first that can't be read or is rejected.
