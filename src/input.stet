@@ -2,7 +2,6 @@
 import cli
 import io
 import system
-import ./wrapping
 
 // A terminal passes on this much of a line, and silently drops the rest.
 const terminal_line_bytes = 4095
@@ -36,9 +35,17 @@ fn may_have_cut_line(typed: [u8]) -> Bool {
   false
 }
 
-spec fn has_only_short_lines(typed: [u8]) -> Bool { wrapping.fits(typed, 4094) }
+// No stretch of `limit` bytes is without an LF. The limit is README.md's. It repeats
+// `terminal_line_bytes` on purpose, so that a slip in that constant fails the proof.
+spec fn has_only_short_lines(typed: [u8]) -> Bool {
+  limit = 4095
+  every start in 0..=typed.size - limit {
+    any at in start..start + limit { typed[at] == '\n' }
+  }
+}
 
-// Bytes that aren't UTF-8 become U+FFFD, which no entry can hold, so they're rejected by position.
+// The whole text of one list. It's refused as Incomplete if it has no bytes and is the want list or
+// standard input, or if it comes from a terminal that may have cut one of its lines.
 pub fn read_input(file: cli.FileOrDash?, role: Role) -> Text {
   claim if succeeds { io.Reader.read_all returned _ }
 
@@ -74,6 +81,8 @@ pub fn read_input(file: cli.FileOrDash?, role: Role) -> Text {
     fail Incomplete { name, symptom: :long_line }
   }
 
+  // Bytes that aren't UTF-8 become U+FFFD, which no entry can hold, so they're rejected by
+  // position.
   bytes.utf8_lossy()
 }
 

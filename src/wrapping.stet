@@ -75,7 +75,7 @@ spec fn has_break(text: [u8], start: Int, end: Int) -> Bool {
 }
 
 // Any stretch that's longer than the width has a line break in it.
-pub spec fn fits(lines: [u8], width: Int) -> Bool {
+spec fn fits(lines: [u8], width: Int) -> Bool {
   every start in 0..lines.size - width { has_break(lines, start, start + width + 1) }
 }
 
