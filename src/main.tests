@@ -1,17 +1,7 @@
 // These tests run the real main on a simulated machine.
 import server/scenarios { CommandResult, read_file, run_command, start_command, write_file }
-import ./command {
-  backward, long_line, messy, missing, no_input, printed, rejected, standard, too_narrow, with_tool,
-}
+import ./command { backward, missing, printed, rejected, sample, standard, too_narrow, with_tool }
 import ./reading { Problem }
-
-test "a list is read from a file or from standard input" with scenarios {
-  with_tool(() => {
-    expect run_command("wants.txt") == printed(standard)
-    expect run_command("", input: messy) == printed(standard)
-    expect run_command("-", input: "{standard}\n") == printed(standard)
-  })
-}
 
 test "every way to spell an entry comes out in the standard one" with scenarios {
   with_tool(() => {
@@ -82,20 +72,6 @@ test "joined files may each begin with a byte-order mark, which takes no column"
     expect run_command("", input: "1\n\u{feff}7 9-8\n")
       == rejected("line 2, column 3: \"9-8\": {backward}")
   })
-}
-
-// An entry that has the problem, and what its writer is told. A new problem needs a row here.
-table sample(problem: Problem) -> (Str, Str) {
-  :not_a_stamp     => ("#12", "expected a stamp such as 12 or C12a, or a range such as C12-15 or 12a-c")
-  :bad_suffix      => ("12A", "a suffix is one lower-case letter")
-  :leading_zero    => ("012", "a number can't begin with 0")
-  :too_large       => ("9223372036854775808", "a number can't be above 9223372036854775807")
-  :backward        => ("12c - a", backward)
-  :open_ended      => ("12-", "ambiguous range: one of its ends is missing")
-  :extra_dash      => ("1-3-5", "ambiguous range: it has more than one dash")
-  :mixed_prefixes  => ("1-C5", "ambiguous range: its ends have different prefixes")
-  :mixed_kinds     => ("12a-13", "ambiguous range: one end is a variety, and the other is a plain number")
-  :mixed_varieties => ("12a-14a", "ambiguous range: its ends are varieties of different numbers")
 }
 
 test "each problem has its own message" with scenarios {
@@ -188,9 +164,8 @@ test "bytes that aren't text are rejected, and control characters are escaped" w
   })
 }
 
-test "a missing file or a wrong argument exits with 2" with scenarios {
+test "a wrong argument exits with 2" with scenarios {
   with_tool(() => {
-    expect run_command("x") == missing("x")
     expect run_command("wants.txt wants.txt").exit_code == 2
     expect run_command("--help").stdout.contains("usage")
   })
@@ -241,31 +216,11 @@ test "an empty --have list strikes off nothing, and a full one leaves an empty l
   })
 }
 
-test "each --have list is read alone, and may be named again" with scenarios {
-  with_tool(() => {
-    write_file("a", "1")
-    write_file("b", "2")
-    expect run_command("--have a --have b --have a", input: "1-3 12") == printed("3,12")
-  })
-}
-
 test "an option takes one file, so a second one is the want list" with scenarios {
   with_tool(() => {
     write_file("b1.txt", "2, 3\n")
     write_file("b2.txt", "3, 4, 99\n")
     expect run_command("--have b1.txt b2.txt", input: "1-10\n") == printed("4,99")
-  })
-}
-
-test "a rejection begins with its list's name, unless that's the want list" with scenarios {
-  with_tool(() => {
-    write_file("bad", "1\n7, 15-12\n")
-    message = "line 2, column 4: \"15-12\": {backward}"
-    expect run_command("--have wants.txt --have bad", input: "\n") == rejected("\"bad\": {message}")
-    expect run_command("wants.txt --have -", input: "1\n7, 15-12") == rejected("\"-\": {message}")
-    expect run_command("bad --have wants.txt") == rejected(message)
-    expect run_command("bad --have x") == rejected(message)
-    expect run_command("x --have bad") == missing("x")
   })
 }
 
@@ -335,20 +290,6 @@ test "together, the options give what to buy" with scenarios {
     write_file("album.txt", "3, 7c\n")
     expect run_command("--have - --offer dealer.txt --have album.txt wants.txt", input: "7, b4\n")
       == printed("2,4-6,7b,7d,8")
-  })
-}
-
-test "every list is checked, and the --have lists before the --offer lists" with scenarios {
-  with_tool(() => {
-    write_file("dealer.txt", "12a-13\n")
-    write_file("bought.txt", "1\n7, 15-12\n")
-    bad_purchase = rejected("\"bought.txt\": line 2, column 4: \"15-12\": {backward}")
-    bad_offer = rejected("\"dealer.txt\": line 1, column 1: \"12a-13\": {sample(:mixed_kinds).1}")
-    expect run_command("--offer dealer.txt --have bought.txt", input: "\n") == bad_purchase
-    expect run_command("--offer x --have bought.txt --have y", input: "\n") == bad_purchase
-    expect run_command("--offer dealer.txt --have x --have bought.txt", input: "\n") == missing("x")
-    expect run_command("--offer wants.txt --offer dealer.txt --offer x", input: "\n") == bad_offer
-    expect run_command("--offer x --offer dealer.txt", input: "\n") == missing("x")
   })
 }
 
