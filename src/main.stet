@@ -7,14 +7,13 @@ import io
 import system
 import ./input { Incomplete, has_read_something, is_stdin, read_input }
 import ./loading { NamedRejection, is_named_in, load, load_all }
+import ./messages { describe, describe_incomplete, describe_named, describe_too_narrow }
 import ./notation { asks_for }
 import ./reading { Rejection, read_list }
 import ./spelling { list_text }
 import ./stamps { Entry, Stamp, is_standard, wants }
 import ./want_list
 import ./wrapping { TooNarrow, Width, wrap }
-
-const max_quoted_bytes = 60
 
 // Rewrites a stamp want list in its shortest standard form. Reads standard input if there's no
 // FILE.
@@ -90,57 +89,6 @@ fn answer(options: Options) -> Text {
   owned = load_all(options.have)
   offered = load_all(options.offer)
   want_list.still_wanted(wanted, owned, if options.offer.is_empty() { none } else { offered })
-}
-
-fn describe(rejection: Rejection) -> Text {
-  // Nothing in it can be invisible, or pass for another character.
-  claim is_printable_ascii(result)
-
-  entry = show_entry(rejection.entry)
-  "line {rejection.line}, column {rejection.column}: \"{entry}\": {rejection.problem.message}"
-}
-
-// The name is quoted as it is in an io.Error.
-fn describe_named(named: NamedRejection) -> Text {
-  // Only the name can have anything but printable ASCII.
-  spec name = named.name.quoted_for_log()
-  claim result.starts_with(name) and is_printable_ascii(result.bytes[name.size..])
-
-  "{quoted_line(named.name)}: {describe(named.rejection)}"
-}
-
-fn describe_incomplete(incomplete: Incomplete) -> Text {
-  "{quoted_line(incomplete.name)}: {incomplete.symptom.message}"
-}
-
-fn describe_too_narrow(narrow: TooNarrow) -> Text {
-  "--width is too narrow: \"{show_entry(narrow.entry)}\" needs a width of {narrow.entry.size}"
-}
-
-fn show_entry(entry: Str) -> Text {
-  claim is_printable_ascii(result)
-
-  quoted = entry.first_bytes(max_quoted_bytes)
-  var shown = ""
-  for char in quoted.chars { shown.add(show_char(char)) }
-
-  if quoted.size < entry.size { shown.add("...") }
-  shown
-}
-
-fn show_char(char: Char) -> Text {
-  claim is_printable_ascii(result)
-
-  code = Int(char)
-  match code {
-    0x20..=0x7e => "{char}"
-    0..=0x1f | 0x7f => "\\x{code.hex(2)}"
-    else => "<U+{code.hex(4).upper_ascii()}>"
-  }
-}
-
-spec fn is_printable_ascii(text: [u8]) -> Bool {
-  every c in text { ' ' <= c <= '~' }
 }
 
 // Prints the message on standard error, with any control characters escaped, and returns the code.
