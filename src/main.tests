@@ -50,11 +50,8 @@ test "joined files may each begin with a byte-order mark, which takes no column"
   })
 }
 
-test "a wrong argument exits with 2" with scenarios {
-  with_tool(() => {
-    expect run_command("wants.txt wants.txt").exit_code == 2
-    expect run_command("--help").stdout.contains("usage")
-  })
+test "a second want list is refused" with scenarios {
+  with_tool(() => { expect run_command("wants.txt wants.txt").exit_code == 2 })
 }
 
 test "a reader that goes away ends the tool with 141" with scenarios {
@@ -163,22 +160,12 @@ test "together, the options give what to buy" with scenarios {
   })
 }
 
-test "--help describes both options" with scenarios {
-  with_tool(() => {
-    help = run_command("--help").stdout
-    expect help.contains("--have FILE") and help.contains("strike off the stamps")
-    expect help.contains("--offer FILE") and help.contains("keep only the wanted stamps")
-  })
-}
-
-test "--help doesn't say that - can be output" with scenarios {
-  with_tool(() => { expect not run_command("--help").stdout.contains("output") })
-}
-
-test "the help says just this of the options, with all that std/cli adds" with scenarios {
+test "the help gives the usage, and says just this of the options" with scenarios {
   with_tool(() => {
     outcome = run_command(each("--help", "-h"))
     expect outcome.exit_code == 0 and outcome.stderr == ""
+    expect outcome.stdout.contains("usage")
+    expect not outcome.stdout.contains("output")  // std/cli would say that - can be output.
     expect outcome.stdout.lines().filter(line => line.starts_with("  ")) == [
       "  --width N     print lines of at most N characters, from 1 to 1000",
       "  --have FILE   strike off the stamps that FILE names (- for standard input) (can be repeated)",
@@ -275,12 +262,5 @@ test "of the longest entries, a narrow width is told of the first in the result"
   with_tool(() => {
     expect run_command("--width 4", input: "200-202, 1, 10-12, 100-102\n")
       == too_narrow("100-102", 7)
-  })
-}
-
-test "--help describes --width" with scenarios {
-  with_tool(() => {
-    help = run_command("--help").stdout
-    expect help.contains("--width N") and help.contains("lines of at most N characters")
   })
 }
