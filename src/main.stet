@@ -5,7 +5,8 @@
 import cli
 import io
 import system
-import ./input { Incomplete, has_read_something, is_stdin, read_input }
+import ./arguments { Options, report_arguments }
+import ./input { Incomplete, has_read_something, read_input }
 import ./loading { NamedRejection, is_named_in, load, load_all }
 import ./messages { describe, describe_incomplete, describe_named, describe_too_narrow }
 import ./notation { asks_for }
@@ -13,32 +14,9 @@ import ./reading { Rejection, read_list }
 import ./spelling { list_text }
 import ./stamps { Entry, Stamp, is_standard, wants }
 import ./want_list
-import ./wrapping { TooNarrow, Width, wrap }
+import ./wrapping { TooNarrow, wrap }
 
-// Rewrites a stamp want list in its shortest standard form. Reads standard input if there's no
-// FILE.
-//
-// Entries are stamps (12, C12, C12a) or ranges (C12-15, C12a-c), separated by commas, semicolons,
-// blanks or line breaks.
-//
-// The other lists have the same notation. If --have or --offer is repeated, a stamp in any of its
-// lists counts. Only one list can come from standard input, and no file is ever changed.
-//
-// With --width, a line break takes the place of the last comma that fits. An entry is never broken,
-// so if one is longer than N, no list is printed.
-data Options {
-  width: Width?,                // print lines of at most N characters, from 1 to 1000
-  have: List<cli.FileOrDash>,   // strike off the stamps that FILE names
-  offer: List<cli.FileOrDash>,  // keep only the wanted stamps that FILE names
-  file: cli.FileOrDash?,
-}
-  where (have + offer).count(list => is_stdin(list)) <= if is_stdin(file) { 0 } else { 1 },
-    "only one list can come from standard input, which is also where a want list with no FILE is read"
-
-Options is cli.Cli {
-  width as "--width N", have as "--have FILE", offer as "--offer FILE", file as "FILE"
-}
-
+// Loads the lists that the options name, and works out the result as one line.
 fn answer(options: Options) -> Text {
   // The lists are read in this order, each once, until one is bad.
   spec files = [options.file] + (options.have + options.offer).map(file => some(file))
@@ -96,18 +74,6 @@ fn report_error(exit_code: u8, message: Str) -> u8 {
   io.report(exit_code, "wantlist: {system.unquoted_line(message)}")
 }
 
-// Prints the help, or what's wrong with the arguments, and returns the exit code.
-fn report_arguments(error: cli.Error) -> u8 {
-  if error.reason is not :help { return cli.report(error) }
-
-  // std/cli says "or output" of any FileOrDash, but ours are only read.
-  for line in error.help {
-    Console.print(line.replace("standard input or output", "standard input"))
-  }
-
-  0
-}
-
 pub fn main() -> u8 {
   // With good arguments, it works out one answer from them.
   claim cli.read<Options>(_, _, _, _, _) called
@@ -158,7 +124,8 @@ pub fn main() -> u8 {
     report_error(1, describe_named(named)) called
   }
 
-  // Otherwise only the last --width would count, and an earlier one wouldn't even be checked.
+  // Without `reject_repeats`, only the last --width would count, and an earlier one wouldn't even
+  // be checked.
   options = cli.read<Options>("wantlist", reject_repeats: true, prints_help: false) catch e {
     return report_arguments(e)
   }
