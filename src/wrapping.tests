@@ -17,7 +17,7 @@ test "a width that's too narrow is told of the first of the longest entries" {
   expect wrap("1,10-12,100-102,200-202,C1\n", 3) fails TooNarrow { entry: "100-102" }
 }
 
-// The ticket's words, an entry at a time: each goes on the last line if it fits there.
+// Wraps an entry at a time: each goes on the last line if it fits there, or else starts a new one.
 fn model(entries: [Text], width: Int) -> Text {
   var lines = List<Text>()
   for entry in entries {
