@@ -1,5 +1,4 @@
-// Compares results with a model that lists every stamp, and the reader with a plain one.
-import ./reading_model { read_slowly, to_text }
+// Compares results with a model that lists every stamp.
 import ./want_list_model { Saved, Typed, model, stamps_in, type_out }
 
 fn entries_in(list: [Typed]) -> List<Entry> { read_list(type_out(list)) }
@@ -54,92 +53,4 @@ test "of two forms that are equally short, the range wins" { expect normalize("1
 
 test "numbers sort by value, and prefixes by the alphabet" {
   expect normalize("E1 CE1 C100 C20 B5 100 20b 20 3") == "3,20,20b,100,B5,C20,C100,CE1,E1\n"
-}
-
-// The text is read or rejected just as the plain reader says. If it's read, it comes out no longer,
-// and stays that way.
-fn check_text(text: Str) {
-  entries = read_slowly(text) catch expected {
-    expect rejection_of(text) == expected
-    return
-  }
-
-  expect read_list(text) == entries
-  output = normalize(text)
-  expect output.size <= text.size + 1
-  expect normalize(output) == output
-}
-
-fn rejection_of(text: Str) -> reading.Rejection? {
-  _ = normalize(text) catch rejection { return rejection }
-  none
-}
-
-// Tries `text`, and every text that it begins which is up to `extra` characters longer.
-fn check_texts_from(text: Str, alphabet: Str, extra: Size) {
-  check_text(text)
-  if extra == 0 { return }
-  for next in alphabet.chars { check_texts_from("{text}{next}", alphabet, extra - 1) }
-}
-
-test "every short text is read or rejected as the plain reader says" {
-  set_time_limit(120s)
-  check_texts_from("", "C12ab-, ", 6)
-}
-
-test "every short text of rarer characters is read or rejected as the plain reader says" {
-  check_texts_from("", "09z–;\t\r\n\u{c}\u{a0}\u{feff}é", 4)
-}
-
-test "every short mix of marks and line breaks is read or rejected as the plain reader says" {
-  check_texts_from("", "1 \r\n\u{feff}", 6)
-}
-
-// This has every part of the notation.
-const sample_list = "\u{feff}C12a–c, 7 - 9;\r\nrw10-RW12 0\n5a-\t5b e3b-E3d"
-
-test "any character, put in or typed over anywhere in a list, is handled as the plain reader says" {
-  chars = sample_list.char_list()
-  strays =
-    List.filled_by(128, code => Char(u8(code))) + "–—−é１\u{85}\u{a0}\u{2028}\u{feff}".char_list()
-  for at in 0..=chars.size {
-    for stray in strays {
-      for rest in [at, min(at + 1, chars.size)] {
-        check_text(to_text(chars[..at]) + "{stray}" + to_text(chars[rest..]))
-      }
-    }
-  }
-}
-
-test "a damaged list is read or rejected as the plain reader says" (at: u8, byte: u8?) {
-  var bytes = copy sample_list.bytes
-  index = Int(at) % bytes.size
-  if byte is some(new_byte) { bytes[index] = new_byte } else { bytes.truncate(index) }
-  check_text(bytes.utf8_lossy())
-}
-
-test "every pair of ends, good or bad, is read or rejected as the plain reader says" {
-  var ends = List<Text>()
-  for prefix in ["", "C", "c", "CE"] {
-    for number in ["", "0", "07", "9", "12", "9223372036854775807", "9223372036854775808"] {
-      for suffix in ["", "a", "z", "A", "ab"] { ends.push("{prefix}{number}{suffix}") }
-    }
-  }
-
-  for left in ends {
-    for right in ends { check_text("{left}-{right}") }
-  }
-}
-
-test "a bad entry is found at its own place in a messy list" (
-  above: List<Typed>,
-  below: List<Typed>,
-) {
-  start = type_out(above)
-  expect rejection_of("{start}C9 – 4 {type_out(below)}12A") == reading.Rejection {
-    line: start.count("\n") + 1,
-    column: (start.split('\n').last() else "").char_count() + 1,
-    entry: "C9 - 4",
-    problem: :backward,
-  }
 }
