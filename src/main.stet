@@ -6,6 +6,7 @@ import cli
 import io
 import system
 import ./arguments { Options, report_arguments }
+import ./guarantees { normalize }
 import ./input { Incomplete, has_read_something, read_input }
 import ./loading { NamedRejection, is_named_in, load, load_all }
 import ./messages { describe, describe_incomplete, describe_named, describe_too_narrow }
@@ -13,7 +14,7 @@ import ./notation { asks_for }
 import ./reading { Rejection, read_list }
 import ./spelling { list_text }
 import ./stamps { Entry, Stamp, is_standard, wants }
-import ./want_list
+import ./want_list { still_wanted }
 import ./wrapping { TooNarrow, wrap }
 
 // Loads the lists that the options name, and works out the result as one line.
@@ -54,19 +55,20 @@ fn answer(options: Options) -> Text {
     }
   }
 
-  // The result is in the standard form, and a want list alone is just normalized.
+  // The result is in the standard form.
   claim if succeeds {
     is_standard(read_list(result)) and result.bytes == list_text(read_list(result))
   }
 
+  // A want list alone is just normalized. This ties the proofs in guarantees.stet to the command.
   claim if succeeds and options.have.is_empty() and options.offer.is_empty() {
-    any read_list(text) returned _ { result == want_list.normalize(text) }
+    any read_list(text) returned _ { result == normalize(text) }
   }
 
   wanted = load(options.file, :want_list)
   owned = load_all(options.have)
   offered = load_all(options.offer)
-  want_list.still_wanted(wanted, owned, if options.offer.is_empty() { none } else { offered })
+  still_wanted(wanted, owned, if options.offer.is_empty() { none } else { offered })
 }
 
 // Prints the message on standard error, with any control characters escaped, and returns the code.

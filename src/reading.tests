@@ -1,6 +1,6 @@
+import ./guarantees { normalize }
 import ./reading_model { read_slowly, to_text }
 import ./samples { plain, varieties }
-import ./want_list { normalize }
 import ./want_list_model { Typed, type_out }
 
 fn rejection_of(text: Str) -> Rejection? {

@@ -1,4 +1,5 @@
 // Compares results with a model that lists every stamp.
+import ./guarantees { normalize }
 import ./want_list_model { Saved, Typed, model, stamps_in, type_out }
 
 fn entries_in(list: [Typed]) -> List<Entry> { read_list(type_out(list)) }
