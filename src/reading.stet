@@ -9,7 +9,7 @@ import ./notation {
   asks_for, has_entry_before, has_only_entries_before, is_gap, is_piece, is_stop, is_want_list,
   plain_text, spells_end, spells_entry, spells_stamp,
 }
-import ./spelling { end_text, entry_text, list_text, stamp_text, written_size }
+import ./spelling { end_text, entry_text, is_ascii, list_text, stamp_text, written_size }
 import ./stamps { Entry, Number, Prefix, Stamp, Suffix, wants }
 
 // Why an entry is rejected.
@@ -49,11 +49,9 @@ pub fn read_list(text: Str) -> List<Entry> {
   }
 
   prove every list: List<Entry> {
-    if text.bytes == list_text(list) {
-      every c in text.bytes { c < 128 }
-    }
+    if text.bytes == list_text(list) { is_ascii(text) }
   } by {
-    list_text_is_clean(list)
+    list_text_is_ascii(list)
   }
 
   read_entries(clean(text))
@@ -63,7 +61,7 @@ pub fn read_list(text: Str) -> List<Entry> {
 // into en dashes.
 fn clean(text: Str) -> Text {
   claim result.bytes == plain_text(text)
-  claim if (every c in text.bytes { c < 128 }) { result == text }
+  claim if is_ascii(text) { result == text }
 
   drop_marks(text.replace("\u{a0}", " ")).replace("–", "-")
 }
@@ -168,7 +166,7 @@ fn entry_end(text: [u8], start: Size) -> Size {
   claim is_gap(text, result) and every at in start..result { not is_gap(text, at) }
   claim result == text.size or separators.has(text[result])
   claim every end: Size {
-    if ends_entry(text, start, end) { result == end }
+    if is_written_word(text, start, end) { result == end }
   }
 
   var end = word_end(text, start)
@@ -179,7 +177,7 @@ fn entry_end(text: [u8], start: Size) -> Size {
     invariant end == text.size or separators.has(text[end])
     decreases text.size - end
     invariant every at: Size {
-      if ends_entry(text, start, at) { end == at }
+      if is_written_word(text, start, at) { end == at }
     }
 
     next = text.skip(end, blanks)

@@ -23,6 +23,11 @@ pub spec fn list_text(entries: [Entry]) -> [u8] {
   entries.map(entry => entry_text(entry)).join(",") + ['\n']
 }
 
+// std's `is_ascii` only takes lists that fit in memory, and a proof's lists have no limit.
+pub spec fn is_ascii(text: [u8]) -> Bool {
+  every c in text { c < 128 }
+}
+
 // The characters that the entries take, counting the comma or the line break after each.
 pub spec fn written_size(entries: [Entry]) -> Int {
   entries.sum(entry => entry_text(entry).size + 1)

@@ -3,7 +3,7 @@ part lemmas/wrapping
 
 import ./notation { ask_for_same_stamps, has_entry, is_gap, is_piece, is_want_list, plain_text }
 import ./reading { entry_is_word }
-import ./spelling { list_text }
+import ./spelling { is_ascii, list_text }
 import ./stamps { Entry }
 
 pub type Width = Int where 1 <= it <= 1000, "has to be a whole number from 1 to 1000"
@@ -60,7 +60,7 @@ fn longest_entry(list: Str) -> Str {
 }
 
 pub spec fn is_one_line(list: [u8]) -> Bool {
-  list.last() == '\n' and every at in 0..list.size - 1 { list[at] < 128 and list[at] != '\n' }
+  is_ascii(list) and list.last() == '\n' and every at in 0..list.size - 1 { list[at] != '\n' }
 }
 
 // The lines are the list, with line breaks in place of some of its commas.

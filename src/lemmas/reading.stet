@@ -25,7 +25,7 @@ spec fn text_after(list: [Entry], count: Int) -> [u8] {
 
 // A word has only ASCII characters, and no separators.
 spec fn is_word(text: [u8]) -> Bool {
-  text.size > 0 and every c in text { c < 128 and not separators.has(c) }
+  text.size > 0 and is_ascii(text) and every c in text { not separators.has(c) }
 }
 
 pub proof fn entry_is_word(entry: Entry) { claim is_word(entry_text(entry)) }
@@ -58,7 +58,7 @@ spec fn has_read(text: [u8], start: Int, entries: [Entry], list: [Entry]) -> Boo
 spec fn has_next(text: [u8], start: Int, list: [Entry], count: Int) -> Bool {
   if not (0 <= count < list.size) { return false }
   end = start + entry_text(list[count]).size
-  ends_entry(text, start, end)
+  is_written_word(text, start, end)
     and text[start..end] == entry_text(list[count])
     and text.skip(end, separators) == end + 1
     and text[end + 1..] == text_after(list, count + 1)
@@ -78,19 +78,19 @@ proof fn next_entry_is_found(text: [u8], start: Int, list: [Entry], count: Int) 
 }
 
 // The word at `start` goes on until a comma or a line break at `end`.
-spec fn ends_entry(text: [u8], start: Int, end: Int) -> Bool {
+spec fn is_written_word(text: [u8], start: Int, end: Int) -> Bool {
   0 <= start < end < text.size
     and text[end] is ',' | '\n'
     and every i in start..end { not separators.has(text[i]) }
 }
 
-proof fn list_text_is_clean(list: [Entry]) {
-  claim every c in list_text(list) { c < 128 }
+proof fn list_text_is_ascii(list: [Entry]) {
+  claim is_ascii(list_text(list))
 
   if list.size > 0 { entry_is_word(list[0]) }
   if list.size > 1 {
     list_text_starts(list)
-    list_text_is_clean(list[1..])
+    list_text_is_ascii(list[1..])
   }
 }
 

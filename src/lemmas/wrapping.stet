@@ -28,7 +28,7 @@ proof fn breaks_keep_stamps(list: [u8], lines: [u8]) {
 }
 
 proof fn ascii_is_plain(text: [u8]) {
-  require every c in text { c < 128 }
+  require is_ascii(text)
   claim plain_text(text) == text
 }
 
