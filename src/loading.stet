@@ -60,6 +60,7 @@ pub fn load_all(files: [cli.FileOrDash]) -> List<Entry> {
 
   var entries = List<Entry>()
   for file in files {
+    // `entries` names just the stamps of the lists that are loaded so far.
     invariant every stamp: Stamp { wants(entries, stamp) == is_named_in(load.calls, stamp) }
 
     list = load(file, :other_list) catch Rejection(rejection) {

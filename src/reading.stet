@@ -91,8 +91,8 @@ fn read_entries(text: Str) -> List<Entry> {
   proof separators_are_gaps(text, -1)
   while start < text.size {
     // Each piece so far was an entry, and `entries` has just those.
-    invariant are_entries_before(text, start, entries)
     invariant has_only_entries_before(text, start)
+    invariant are_entries_before(text, start, entries)
     invariant start == text.size or is_gap(text, start - 1)
     invariant start == text.size or not separators.has(text[start])
     invariant written_size(entries) <= if start < text.size { start } else { text.size + 1 }

@@ -65,7 +65,6 @@ proof fn mark_after_lf(text: [u8]) {
 
   spec rest = (text.strip_prefix(mark) else text).replace("\n\u{feff}", "\n")
   replace_at_start(['\n'] + text, "\n\u{feff}", "\n")
-  prove (['\n'] + text).replace("\n\u{feff}", "\n") == ['\n'] + rest
   replace_at_start(['\n'] + rest, "\r\u{feff}", "\r\n")
 }
 
@@ -89,15 +88,6 @@ proof fn first_mark_stays(text: [u8]) {
   spec rest = text.replace("\n\u{feff}", "\n")
   claim rest.starts_with(mark) == text.starts_with(mark)
   claim if text.starts_with(mark) { rest[3..] == text[3..].replace("\n\u{feff}", "\n") }
-
-  if text.find_bytes("\n\u{feff}") is some(at) {
-    prove text[at] == '\n' and rest[at] == '\n' and every i in 0..at { rest[i] == text[i] }
-  }
-
-  if text.starts_with(mark) {
-    replace_at_start(text[1..], "\n\u{feff}", "\n")
-    replace_at_start(text[2..], "\n\u{feff}", "\n")
-  }
 }
 
 // The pieces of a text with a line break in it are those before the break, and those after it.
