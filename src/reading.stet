@@ -1,5 +1,5 @@
 // Reads a want list as a collector may have typed it. README.md defines the notation.
-part lemmas/pieces, lemmas/reading
+part lemmas/pieces, lemmas/round_trip
 
 import ./mistakes {
   column_after, ends_clash, has_problem, is_misspelled, is_misspelled_end, line_after,
@@ -48,6 +48,7 @@ pub fn read_list(text: Str) -> List<Entry> {
     if text.bytes == list_text(list) { succeeds and result == list }
   }
 
+  // A written list is ASCII, so `clean` leaves it as it is.
   prove every list: List<Entry> {
     if text.bytes == list_text(list) { is_ascii(text) }
   } by {
@@ -72,31 +73,36 @@ fn drop_marks(text: Str) -> Text {
   text.trim_prefix("\u{feff}").replace("\n\u{feff}", "\n").replace("\r\u{feff}", "\r\n")
 }
 
+// Its proof is two separate arguments, and each step says which it's part of. Their lemmas are in
+// lemmas/pieces for the notation, and in lemmas/round_trip for the round trip.
 fn read_entries(text: Str) -> List<Entry> {
+  // Notation: it finds the entries that the text spells, or else its first mistake.
   claim succeeds == has_only_entries_before(text, text.size)
   claim if succeeds { are_entries_before(text, text.size, result) }
   claim if fails Rejection(rejection) { reports_first_mistake(text, rejection) }
-  claim if succeeds { written_size(result) <= text.size + 1 }
+
+  // Round trip: it undoes the writer, so a written list gives back its entries, in their order.
   claim every list: List<Entry> {
     if text.bytes == list_text(list) { succeeds and result == list }
   }
 
-  var entries = List<Entry>(), start = text.bytes.skip(0, separators)
-  prove every list: List<Entry> {
-    if text.bytes == list_text(list) { text.bytes[start..] == text_after(list, 0) }
-  } by {
-    first_entry_is_found(list)
-  }
+  // Writing the entries takes no more room than the text and a line break.
+  claim if succeeds { written_size(result) <= text.size + 1 }
 
-  proof separators_are_gaps(text, -1)
+  var entries = List<Entry>(), start = text.bytes.skip(0, separators)
+  proof separators_are_gaps(text, -1)  // Notation: no piece has been skipped.
+  proof first_entry_is_found(text)     // Round trip: all of a written list is still to come.
   while start < text.size {
-    // Each piece so far was an entry, and `entries` has just those.
+    decreases text.size - start
+    invariant written_size(entries) <= if start < text.size { start } else { text.size + 1 }
+
+    // Notation: each piece so far was an entry, `entries` has just those, and the next starts here.
     invariant has_only_entries_before(text, start)
     invariant are_entries_before(text, start, entries)
     invariant start == text.size or is_gap(text, start - 1)
     invariant start == text.size or not separators.has(text[start])
-    invariant written_size(entries) <= if start < text.size { start } else { text.size + 1 }
-    decreases text.size - start
+
+    // Round trip: a written list begins with `entries`, and its next entry is written here.
     invariant every list: List<Entry> {
       if text.bytes == list_text(list) { has_read(text.bytes, start, entries, list) }
     }
@@ -112,11 +118,12 @@ fn read_entries(text: Str) -> List<Entry> {
       fail reject(text, start, end, problem)
     }
 
-    proof piece_is_read(text, start, end, entries, entry)
+    proof piece_is_read(text, start, end, entries, entry)  // Notation: it passes just this piece.
     entries.push(entry)
     start = text.bytes.skip(end, separators)
   }
 
+  // Round trip: no text is left, so no entry of a written list is.
   prove every list: List<Entry> {
     if text.bytes == list_text(list) { entries.size == list.size }
   } by {

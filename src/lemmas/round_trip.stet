@@ -54,6 +54,13 @@ spec fn has_read(text: [u8], start: Int, entries: [Entry], list: [Entry]) -> Boo
     and text[start..] == text_after(list, entries.size)
 }
 
+// The word at `start` goes on until a comma or a line break at `end`.
+spec fn is_written_word(text: [u8], start: Int, end: Int) -> Bool {
+  0 <= start < end < text.size
+    and text[end] is ',' | '\n'
+    and every i in start..end { not separators.has(text[i]) }
+}
+
 // The entry at `start` is `list[count]`, and one separator stands between it and the rest.
 spec fn has_next(text: [u8], start: Int, list: [Entry], count: Int) -> Bool {
   if not (0 <= count < list.size) { return false }
@@ -62,6 +69,15 @@ spec fn has_next(text: [u8], start: Int, list: [Entry], count: Int) -> Bool {
     and text[start..end] == entry_text(list[count])
     and text.skip(end, separators) == end + 1
     and text[end + 1..] == text_after(list, count + 1)
+}
+
+// Skipping the separators at the start of a written list passes over no entry.
+proof fn first_entry_is_found(text: [u8]) {
+  claim every list: List<Entry> {
+    if text == list_text(list) { text[text.skip(0, separators)..] == text_after(list, 0) }
+  } by {
+    if list.size > 0 { entry_is_word(list[0]) }
+  }
 }
 
 // One turn of the reader's loop, on a written list.
@@ -77,13 +93,6 @@ proof fn next_entry_is_found(text: [u8], start: Int, list: [Entry], count: Int) 
   }
 }
 
-// The word at `start` goes on until a comma or a line break at `end`.
-spec fn is_written_word(text: [u8], start: Int, end: Int) -> Bool {
-  0 <= start < end < text.size
-    and text[end] is ',' | '\n'
-    and every i in start..end { not separators.has(text[i]) }
-}
-
 proof fn list_text_is_ascii(list: [Entry]) {
   claim is_ascii(list_text(list))
 
@@ -92,11 +101,4 @@ proof fn list_text_is_ascii(list: [Entry]) {
     list_text_starts(list)
     list_text_is_ascii(list[1..])
   }
-}
-
-proof fn first_entry_is_found(list: [Entry]) {
-  spec text = list_text(list)
-  claim text[text.skip(0, separators)..] == text_after(list, 0)
-
-  if list.size > 0 { entry_is_word(list[0]) }
 }
