@@ -1,6 +1,7 @@
 #!/bin/sh
 # Runs the built program, $PROGRAM, with --width on a million entries.
 set -eu
+. "$(dirname "$0")/helpers.sh"
 
 # The even numbers, out of order. The longest have seven digits.
 awk 'BEGIN { for (n = 0; n < 1000000; n++) printf "%d\n", n * 7919 % 1000000 * 2 }' > evens
@@ -22,8 +23,4 @@ done
 
 # If only the very last entry is too long, none of the lines before it are printed.
 echo 'C100-200' >> evens
-code=0
-"$PROGRAM" --width 7 evens > out 2> err || code=$?
-[ "$code" = 2 ]
-[ ! -s out ]
-grep -qF '"C100-200" needs a width of 8' err
+expect_failure 2 '"C100-200" needs a width of 8' "$PROGRAM" --width 7 evens
