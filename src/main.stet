@@ -13,7 +13,7 @@ import ./messages { describe, describe_incomplete, describe_named, describe_too_
 import ./notation { asks_for }
 import ./reading { Rejection, read_list }
 import ./spelling { list_text }
-import ./stamps { Entry, Stamp, is_standard, wants }
+import ./stamps { Stamp, is_standard }
 import ./want_list { still_wanted }
 import ./wrapping { TooNarrow, wrap }
 

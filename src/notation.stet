@@ -1,6 +1,6 @@
 // What a collector may type, and what it means: README.md's "What you can write", for the claims.
 // It shares nothing with the reader, so that one slip can't change both.
-import ./spelling { stamp_text, suffix_text }
+import ./spelling { stamp_text }
 import ./stamps { Entry, Stamp }
 
 const padding = ascii_set(" \t")
