@@ -96,9 +96,9 @@ fn read_entries(text: Str) -> List<Entry> {
     decreases text.size - start
     invariant written_size(entries) <= if start < text.size { start } else { text.size + 1 }
 
-    // Notation: each piece so far was an entry, `entries` has just those, and the next starts here.
+    // Notation: each piece so far was an entry, and the next starts here.
     invariant has_only_entries_before(text, start)
-    invariant are_entries_before(text, start, entries)
+    invariant are_entries_before(text, start, entries)  // `entries` has just those.
     invariant start == text.size or is_gap(text, start - 1)
     invariant start == text.size or not separators.has(text[start])
 

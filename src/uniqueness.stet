@@ -5,10 +5,15 @@ pub proof fn one_standard_list(a: [Entry], b: [Entry]) {
   require is_standard(a), is_standard(b), same_stamps(a, b)
   claim a == b
 
-  // Each list has all of the other's entries, and both are sorted in the same way.
-  prove every entry in a { b.has(entry) } by { entry_is_shared(a, b, entry) }
+  // Each list has all of the other's entries.
+  prove every entry in a { b.has(entry) } by {
+    // The same lemma serves in both directions.
+    entry_is_shared(a, b, entry)
+  }
+
   prove every entry in b { a.has(entry) } by { entry_is_shared(b, a, entry) }
 
+  // Both are sorted in the same way.
   same_members_sorted(a, b, (x, y) => x.first_stamp().is_before(y.first_stamp()))
 }
 
